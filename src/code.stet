@@ -1,0 +1,116 @@
+// A convolutional code, its notation, and its encoder.
+//
+// The encoder is the definition that the rest of the program is checked against, so it works a bit
+// at a time and shares nothing with the packed state graph.
+
+pub const max_window = 32
+
+// The number of message bits that an encoder looks at, including the newest.
+pub type Window = Int where 1 <= it <= max_window
+
+// The output bits to send, with a row for each tap pattern and a column for each message bit. The
+// columns repeat.
+pub type Schedule = List<List<Bool>>
+
+pub type Code {
+  // Each pattern picks the bits of the window whose parity is one output. The window's top bit is
+  // the newest.
+  pub readonly taps: List<u32>,
+  pub readonly schedule: Schedule,
+  pub readonly window: Window,
+}
+
+// A code sends `sent` bits for every `message` bits.
+pub data Rate { message: Int, sent: Int }
+
+Rate is Shown {
+  fn text(self) -> Text { "{@message}/{@sent}" }
+}
+
+pub table Mistake | message: Str {
+  not_octal       | "taps are octal numbers with commas between them, as in 171,133"
+  too_long        | "a tap pattern can have at most 32 bits"
+  no_taps         | "a tap pattern of 0 taps nothing"
+  not_binary      | "a schedule is rows of 0s and 1s with commas between them, as in 110,101"
+  wrong_row_count | "a schedule needs one row for each tap pattern"
+  uneven_rows     | "a schedule's rows must all be the same length"
+  sends_nothing   | "the schedule omits every bit"
+}
+
+pub fn Code.new(taps: [u32], take schedule: Schedule) -> Code {
+  if taps.is_empty() or taps.has(0) { fail Mistake.no_taps }
+  if schedule.size != taps.size { fail Mistake.wrong_row_count }
+  if schedule.any(row => row.size != schedule[0].size) { fail Mistake.uneven_rows }
+  if not schedule.any(row => row.has(true)) { fail Mistake.sends_nothing }
+
+  // Some tables pad their patterns on the right, as in 554,744 for 133,171. A decoder needn't
+  // remember bits that nothing taps, so they aren't part of the window.
+  var tapped: u32 = 0
+  for tap in taps { tapped |= tap }
+  padding = tapped.trailing_zeros()
+  Code { taps: taps.map(tap => tap >> padding), schedule, window: tapped.bit_width() - padding }
+}
+
+// Reads TAPS or TAPS/SCHEDULE, as in 171,133/110,101.
+pub fn Code.parse(text: Str) -> Code {
+  (tap_text, schedule_text) = text.cut('/')
+  taps = tap_text.split(',').map(digits => parse_tap(digits))
+  some(rows) = schedule_text else return Code(taps, taps.map(_ => [true]))
+  Code(taps, rows.split(',').map(row => parse_bits(row) else fail Mistake.not_binary))
+}
+
+fn parse_tap(digits: Str) -> u32 {
+  if digits.is_empty() or not digits.bytes.all(c => c is '0'..='7') { fail Mistake.not_octal }
+  number = digits.parse_digits(8) else fail Mistake.too_long
+  u32.of(number) else fail Mistake.too_long
+}
+
+// Writes the code as `parse` reads it.
+pub fn Code.notation(self) -> Text {
+  taps = @taps.map(tap => tap.to_radix(8)).join(",")
+  if @schedule.all(row => row == [true]) { return taps }
+  "{taps}/{@schedule.map(row => bits_text(row)).join(",")}"
+}
+
+// The number of message bits after which the schedule repeats.
+pub fn Code.period(self) -> Int { @schedule[0].size }
+
+// Returns the rate in lowest terms.
+pub fn Code.rate(self) -> Rate {
+  sent = @schedule.sum(row => row.count(is_sent => is_sent))
+  common = sent.gcd(@period())
+  Rate { message: @period() / common, sent: sent / common }
+}
+
+// The number of states that a Viterbi decoder has to track.
+pub fn Code.states(self) -> Int { 1 << (@window - 1) }
+
+// Returns the bits that are sent for a message, starting from a window of zeros and the schedule's
+// first column. It adds no zeros to clear the window at the end.
+pub fn Code.encode(self, message: [Bool]) -> List<Bool> {
+  var sent = List<Bool>()
+  for time in 0..message.size {
+    for output, tap in @taps {
+      if not @schedule[output][time % @period()] { continue }
+      var parity = false
+      for age in 0..min(@window, time + 1) {
+        is_tapped = (tap >> (@window - 1 - age)) & 1 == 1
+        if is_tapped and message[time - age] { parity = not parity }
+      }
+
+      sent.push(parity)
+    }
+  }
+
+  sent
+}
+
+// Returns none unless the text is one or more 0s and 1s.
+pub fn parse_bits(text: Str) -> List<Bool>? {
+  if text.is_empty() or not text.bytes.all(c => c is '0' | '1') { return none }
+  text.bytes.map(c => c == '1')
+}
+
+pub fn bits_text(bits: [Bool]) -> Text {
+  bits.map(bit => if bit { "1" } else { "0" }).join("")
+}
