@@ -1,0 +1,62 @@
+// A slow, plain model of the spec, and codes to try it on. It reads a code's fields, and calls none
+// of the code that it checks.
+import random
+import ./code { Code }
+
+// The message bits that the encoder remembers, newest first, and the column that it uses next.
+data Place { remembered: List<Bool>, column: Int }
+
+fn at_rest(code: Code, column: Int) -> Place {
+  Place { remembered: List.filled(code.window - 1, false), column }
+}
+
+// Returns where a message bit leads, and how many 1s are sent on the way.
+fn step(code: Code, from: Place, bit: Bool) -> (Place, Int) {
+  var window: List<Bool> = [bit], weight = 0
+  window.extend(from.remembered)
+  for output, tap in code.taps {
+    var ones = 0
+    for age, digit in tap.to_radix(2, code.window).bytes {
+      if digit == '1' and window[age] { ones += 1 }
+    }
+
+    if code.schedule[output][from.column] { weight += ones % 2 }
+  }
+
+  _ = window.pop()
+  (Place { remembered: window, column: (from.column + 1) % code.schedule[0].size }, weight)
+}
+
+// Returns the places that `start` leads to by steps that weigh at most `max_weight` each.
+fn reachable(code: Code, start: Place, max_weight: Int) -> Set<Place> {
+  var seen = Set.of([start]), waiting: List<Place> = [start]
+  while waiting.pop() is some(place) {
+    for bit in [false, true] {
+      (next, weight) = step(code, place, bit)
+      if weight <= max_weight and not seen.has(next) {
+        seen.add(next)
+        waiting.push(next)
+      }
+    }
+  }
+
+  seen
+}
+
+// Tests for a loop that takes in a 1 and sends none.
+pub fn is_catastrophic(code: Code) -> Bool {
+  reachable(code, at_rest(code, 0), code.taps.size).any(place => {
+    (next, weight) = step(code, place, true)
+    weight == 0 and reachable(code, next, 0).has(place)
+  })
+}
+
+// Returns a code with up to three outputs and four columns, which omits about a third of its bits.
+pub fn random_code(edit rng: random.Rng, longest_window: Int) -> Code {
+  window = 1 + rng.below(longest_window)
+  period = 1 + rng.below(4)
+  taps = List.filled_by(1 + rng.below(3), _ => u32(1 + rng.below((1 << window) - 1)))
+  var schedule = taps.map(_ => List.filled_by(period, _ => rng.below(3) > 0))
+  schedule[0][rng.below(period)] = true
+  Code(taps, schedule) catch e { panic("{e.message}") }
+}

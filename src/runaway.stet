@@ -1,0 +1,99 @@
+// Finds out whether a code is catastrophic.
+//
+// Call a step silent if it sends no 1s. A code is catastrophic if a message with endless 1s can be
+// silent from some point on: a few channel errors then make it look just like the all-zero message.
+//
+// Walking the graph to look for a silent loop would visit every state. But the code is linear, so
+// the windows that can occur on an endless silent path are those that pass a set of parity checks.
+// The checks start as the taps, and spread to the neighboring columns until nothing is new. With no
+// schedule, this comes to Euclid's algorithm on the taps.
+import ./code { max_window }
+import ./graph { Graph, parity }
+
+// The start of an endless message that never settles to zeros. Only the lead-in sends any 1s.
+pub data Runaway { lead_in: List<Bool>, silent: List<Bool> }
+
+// Returns none if the code isn't catastrophic. Otherwise the example has `silent_size` silent bits.
+pub fn find(graph: Graph, silent_size: Size) -> Runaway? {
+  checks = spread_checks(graph)
+  var column = try checks.find_where(each => each.free_bit(graph.memory) is not none)
+  oldest = try checks[column].free_bit(graph.memory)
+
+  // Build a window that passes. A check can always be met by choosing its top bit.
+  var window = u32(1) << oldest, lead_in: List<Bool> = [true]
+  for bit in oldest + 1..=graph.memory {
+    is_set = parity(window & checks[column].by_top_bit[bit]) == 1
+    if is_set { window |= u32(1) << bit }
+    lead_in.push(is_set)
+  }
+
+  lead_in = graph.delayed(lead_in, column + 1 - lead_in.size)
+
+  // A window that passes always has a successor that passes. Taking a 1 wherever there's a choice
+  // keeps the message from settling to zeros.
+  var silent = List<Bool>()
+  for _ in 0..silent_size {
+    column = graph.column_after(column)
+    with_one = (window >> 1) | (u32(1) << graph.memory)
+    is_set = checks[column].passes(with_one)
+    window = if is_set { with_one } else { window >> 1 }
+    silent.push(is_set)
+  }
+
+  Runaway { lead_in, silent }
+}
+
+// Returns, for each column, all that a window there must pass to be on a path that's silent forever
+// in both directions.
+fn spread_checks(graph: Graph) -> List<Checks> {
+  var checks = List.filled(graph.columns.size, Checks {}), waiting = List<(Int, u32)>()
+  for column, taps in graph.columns {
+    for tap in taps { waiting.push((column, tap)) }
+  }
+
+  while waiting.pop() is some((column, proposed)) {
+    edit here = checks[column]
+    check = here.add(proposed) else continue
+
+    // A check that ignores the newest bit also applies to the window before.
+    if check >> graph.memory == 0 { waiting.push((graph.column_before(column), check << 1)) }
+
+    // One that ignores the oldest bit applies to the window after. So does the sum of two that
+    // both look at it.
+    if check & 1 == 0 {
+      waiting.push((graph.column_after(column), check >> 1))
+    } else if here.first_with_oldest_bit is some(other) {
+      waiting.push((graph.column_after(column), (check ^ other) >> 1))
+    } else {
+      here.first_with_oldest_bit = check
+    }
+  }
+
+  checks
+}
+
+// Independent parity checks on a window, each filed under its top bit. An empty place holds 0.
+type Checks { by_top_bit: [u32; max_window] = [0; max_window], first_with_oldest_bit: u32? = none }
+
+// Returns the check as it was filed, or none if it follows from those that are already here.
+fn Checks.add(edit self, check: u32) -> u32? {
+  var rest = check
+  while rest != 0 {
+    edit filed = @by_top_bit[rest.bit_width() - 1]
+    if filed == 0 {
+      filed = rest
+      return rest
+    }
+
+    rest ^= filed
+  }
+
+  none
+}
+
+fn Checks.passes(self, window: u32) -> Bool {
+  @by_top_bit.all(check => parity(window & check) == 0)
+}
+
+// Returns the oldest bit that the checks leave free, or none if only a window of zeros passes.
+fn Checks.free_bit(self, memory: Int) -> Int? { @by_top_bit[..memory + 1].find(0) }

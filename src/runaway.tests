@@ -1,0 +1,41 @@
+import random
+import ./code { Code, bits_text }
+import ./model
+
+fn is_catastrophic(notation: Str) -> Bool { find(Graph(Code.parse(notation)), 0) is not none }
+
+test "taps with a common factor are catastrophic" {
+  expect is_catastrophic(each("6,5", "3", "7,7", "11,7"))
+  expect not is_catastrophic(each("7,5", "171,133", "1", "1,1", "2,1"))
+}
+
+test "a schedule can make a good code catastrophic" {
+  expect not is_catastrophic("171,133/110,101")
+  expect is_catastrophic("7,5/1,0")
+
+  // These lose a message bit altogether, with no loop that stays off the all-zero path.
+  expect is_catastrophic(each("1,1/10,10", "2,1/10,01", "7,5/100,100"))
+}
+
+test "a silent loop of two billion steps is found at once" {
+  expect is_catastrophic("20000000011,20000000011")
+  expect not is_catastrophic("36264050521,34421436107")
+}
+
+test "the example for 6,5 is a run of 1s" {
+  example = find(Graph(Code.parse("6,5")), 5) else panic("6,5 is catastrophic")
+  expect bits_text(example.lead_in) == "111" and bits_text(example.silent) == "11111"
+}
+
+test "it agrees with the model, and its example stays silent without settling" (seed: u32) {
+  var rng = random.new(seed)
+  for _ in 0..10 {
+    code = model.random_code(edit rng, 5)
+    found = find(Graph(code), 100)
+    expect (found is not none) == model.is_catastrophic(code)
+    example = found else continue
+    lead_in_size = code.encode(example.lead_in).size
+    expect not code.encode(example.lead_in + example.silent)[lead_in_size..].has(true)
+    expect example.silent.last_items(code.window + code.period()).has(true)
+  }
+}
