@@ -51,6 +51,35 @@ pub fn is_catastrophic(code: Code) -> Bool {
   })
 }
 
+// Returns the number of detours of each weight up to `max_weight`, and the 1s in their messages. It
+// extends all paths by one message bit at a time, so the code mustn't be catastrophic.
+pub fn detours_by_weight(code: Code, max_weight: Int) -> List<(Int, Int)> {
+  var totals = List.filled(max_weight + 1, (0, 0)), open = Map<(Place, Int), (Int, Int)>()
+  for column in 0..code.schedule[0].size { open[(at_rest(code, column), 0)] = (1, 0) }
+  var bits: List<Bool> = [true]
+  while open.size > 0 {
+    var longer = Map<(Place, Int), (Int, Int)>()
+    for (place, weight), (paths, ones) in open {
+      for bit in bits {
+        (next, added) = step(code, place, bit)
+        if weight + added > max_weight { continue }
+        edit total = if next.remembered.has(true) {
+          longer.get_or_insert((next, weight + added), (0, 0))
+        } else {
+          totals[weight + added]
+        }
+
+        total = (total.0 + paths, total.1 + ones + if bit { paths } else { 0 })
+      }
+    }
+
+    open = longer
+    bits = [false, true]
+  }
+
+  totals
+}
+
 // Returns a code with up to three outputs and four columns, which omits about a third of its bits.
 pub fn random_code(edit rng: random.Rng, longest_window: Int) -> Code {
   window = 1 + rng.below(longest_window)

@@ -1,0 +1,83 @@
+// Counts a code's detours by weight. A detour leaves the all-zero path and first comes back to it.
+//
+// The number of paths grows exponentially with their weight, so one walk goes forward from the
+// start of a detour and another backward from its end, and each only has to cover half the weight.
+// A detour is cut at the first node where it weighs as much as the forward walk's frontier. That's
+// exactly one place, so it's counted exactly once.
+import ./graph { Graph, state_of }
+import ./layer { Link, plus, times }
+import ./walk { Walk }
+
+// The detours of one weight that start in one period of the schedule. `wrong_bits` adds up the 1s
+// in their messages, which are the bits that a decoder would get wrong by following them.
+pub data Count { weight: Int, paths: Int, wrong_bits: Int }
+
+// The two halves of a detour.
+data Meeting { forward: Link, backward: Link }
+
+pub type Detours { forward: Walk, backward: Walk, first_meeting: Meeting? = none }
+
+// The graph mustn't be catastrophic, or there would be no end of detours to count.
+pub fn Detours.new(take graph: Graph) -> Detours {
+  var backward = Walk(graph.reversed())
+  backward.advance()
+  Detours { forward: Walk(graph), backward }
+}
+
+// Counts the detours of the next weight, starting with 1.
+pub simd fn Detours.next_count(edit self) -> Count {
+  if @forward.frontier_size() < @backward.frontier_size() {
+    @forward.advance()
+  } else {
+    @backward.advance()
+  }
+
+  weight = @forward.frontier + @backward.frontier - 1
+  var paths = 0, wrong_bits = 0
+  for head_weight in @forward.frontier..min(@forward.layers.size, weight + 1) {
+    heads = @forward.layers[head_weight]
+    tail_weight = weight - head_weight
+    for tail_index, tail in @backward.layers[tail_weight].bundles {
+      // An empty tail completes a head that has already come back. Any other tail at the zero
+      // state is a whole detour of its own.
+      state = state_of(tail.node)
+      if state == 0 and tail_weight > 0 { continue }
+      head_index = heads.find(@forward.graph.opposite(tail.node)) else continue
+      head = heads.bundles[head_index]
+
+      // Neither half has dropped the 1s that are still in the state where they meet.
+      pairs = times(head.paths, tail.paths)
+      dropped = plus(times(head.dropped_ones, tail.paths), times(tail.dropped_ones, head.paths))
+      paths = plus(paths, pairs)
+      wrong_bits = plus(wrong_bits, plus(dropped, times(pairs, state.count_ones())))
+      if @first_meeting is none {
+        @first_meeting = Meeting {
+          forward: Link { weight: u32(head_weight), index: u32(head_index) },
+          backward: Link { weight: u32(tail_weight), index: u32(tail_index) },
+        }
+      }
+    }
+  }
+
+  Count { weight, paths, wrong_bits }
+}
+
+// Skips the weights that have no detours.
+pub fn Detours.next_nonzero_count(edit self) -> Count {
+  loop {
+    count = @next_count()
+    if count.paths > 0 { return count }
+  }
+}
+
+// Returns the message of a lightest detour, or none if no detour has been counted yet. It starts at
+// the schedule's first column, and ends with the zeros that clear the window.
+pub fn Detours.lightest_message(self) -> List<Bool>? {
+  meeting = try @first_meeting
+  memory = @forward.graph.memory
+  head = @forward.trail(meeting.forward)
+  tail = @backward.trail(meeting.backward).bits.reversed() + List.filled(memory, false)
+
+  // Both halves have the bits of the state where they meet.
+  @forward.graph.delayed(head.bits + tail[memory..], head.start_column)
+}

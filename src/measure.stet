@@ -1,0 +1,51 @@
+// Gives the verdict on one code.
+import ./code { Code }
+import ./detours { Count, Detours }
+import ./graph { Graph }
+import ./runaway { Runaway }
+
+pub type Verdict = sound(Profile) | catastrophic(Runaway)
+
+// The protection that a code gives.
+pub type Profile {
+  pub readonly code: Code,
+
+  // The lightest detours. Their weight is the code's free distance.
+  pub readonly closest: Count,
+
+  // The weights after that, in order.
+  pub readonly heavier: List<Count>,
+  pub readonly example: List<Bool>,
+}
+  claim shows_distance(@code, @example, @closest.weight)
+
+// Tests that the message differs from all zeros in exactly `distance` sent bits. It has to leave
+// the window clear, or more differences could follow.
+pub fn shows_distance(code: Code, message: [Bool], distance: Int) -> Bool {
+  some(last_one) = message.find_last_where(bit => bit) else return false
+  message.size - last_one >= code.window and code.encode(message).count(bit => bit) == distance
+}
+
+// The number of weights to count, starting with the distance.
+pub type WeightCount = Int where it >= 1, "must be at least 1"
+
+// A catastrophic code's example shows this many silent bits.
+const silent_bits_shown = 24
+
+pub fn measure(code: Code, weights: WeightCount) -> Verdict {
+  graph = Graph(code)
+  if runaway.find(graph, silent_bits_shown) is some(example) { return :catastrophic(example) }
+
+  var detours = Detours(graph)
+  closest = detours.next_nonzero_count()
+  example = detours.lightest_message() else panic("a detour has been counted")
+  if not shows_distance(code, example, closest.weight) {
+    panic("the encoder disagrees with the state graph")
+  }
+
+  var heavier = List<Count>()
+  for _ in 1..weights { heavier.push(detours.next_count()) }
+  :sound(Profile { code, closest, heavier, example })
+}
+
+pub fn Profile.spectrum(self) -> List<Count> { [@closest] + @heavier }
