@@ -23,7 +23,7 @@ pub type Code {
 // A code sends `sent` bits for every `message` bits.
 pub data Rate { message: Int, sent: Int }
 
-Rate is Shown {
+pub Rate is Shown {
   fn text(self) -> Text { "{@message}/{@sent}" }
 }
 
