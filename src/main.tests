@@ -1,7 +1,9 @@
 // These tests run the real main on a simulated machine.
-import server/scenarios { CommandResult, run_command }
+import server/scenarios { CommandResult, run_command, write_file }
 
-fn with_tool(scene: fn()) { scenarios.run(main, autostart: false, scene) }
+fn with_tool(scene: fn()) {
+  scenarios.run(main, autostart: false, files: [("codes", "# Ours\r\n\r\nsmall = 7,5\r\n")], scene)
+}
 
 fn refused(message: Str) -> CommandResult {
   CommandResult { exit_code: 2, stderr: "convrank: {message}\n" }
@@ -12,5 +14,84 @@ test "encode prints the sent bits" with scenarios {
     expect run_command("encode 7,5 101100") == CommandResult { stdout: "111000010111\n" }
     expect run_command("encode 7,5 102") == refused("a message is written in 0s and 1s")
     expect run_command("encode 7,0 1") == refused("7,0: a tap pattern of 0 taps nothing")
+  })
+}
+
+test "rank prints a table for each rate, and each code's weakest case" with scenarios {
+  expected = """
+    Rate 1/2: use 15,17
+
+    rank  code   states  distance  paths/bit  errors/bit    gain
+       1  15,17       8         6       1.00        2.00  4.8 dB  recommended
+       2  small       4         5       1.00        1.00  4.0 dB  best for its size
+       3  7,4         4         4       2.00        3.00  3.0 dB
+       -  6,5         4         -          -           -       -  rejected: catastrophic
+
+    15,17: distance 6
+      weight  6  7
+      paths   1  3
+      errors  2  7
+      input   11000
+      sends   1100101011
+
+    small (7,5): distance 5
+      weight  5  6
+      paths   1  2
+      errors  1  4
+      input   100
+      sends   111011
+
+    7,4: distance 4
+      weight  4  5
+      paths   2  0
+      errors  3  0
+      input   100
+      sends   111010
+
+    6,5: catastrophic, since endless 1s in the input can change just 3 sent bits
+      input   111111111111111111111111111...
+      sends   110100000000000000000000000000000000000000000000000000...
+
+    Rate 3/4: use 133,171/110,101
+
+    rank  code             states  distance  paths/bit  errors/bit    gain
+       1  133,171/110,101      64         5       2.67       14.00  5.7 dB  recommended
+
+    133,171/110,101: distance 5, counts per 3 message bits
+      weight   5    6
+      paths    8   31
+      errors  42  201
+      input   01100111000000
+      sends   0010100000000001011
+
+    """
+  with_tool(() => {
+    expect run_command("rank -w 2 6,5 7,4 133,171/110,101 15,17 -f codes")
+      == CommandResult { stdout: expected }
+  })
+}
+
+test "with only catastrophic codes, nothing is recommended and the exit code is 1" with scenarios {
+  with_tool(() => {
+    outcome = run_command("rank -f -", input: "6,5\n3,3")
+    expect outcome.exit_code == 1
+    expect outcome.stdout.starts_with("Rate 1/2: no code can be recommended\n")
+    expect outcome.stdout.count("recommended") == 1
+  })
+}
+
+test "rank refuses bad input, and prints no partial report" with scenarios {
+  with_tool(() => {
+    expect run_command("rank") == refused("there are no codes to rank")
+    expect run_command("rank 7,5 7,5/11")
+      == refused("7,5/11: a schedule needs one row for each tap pattern")
+    expect run_command("rank -f -", input: "7,5\n\n7,0")
+      == refused("line 3: 7,0: a tap pattern of 0 taps nothing")
+    write_file("binary", [u8(0xff)])
+    expect run_command("rank -f binary") == refused("line 1 isn't UTF-8")
+    expect run_command("rank -f missing") == refused("\"missing\": no such file or folder")
+    expect run_command("rank -w 0 7,5") == refused("--weights: must be at least 1 (see --help)")
+    expect run_command("rank -w 100 7,5")
+      == refused("there are too many paths to count exactly, so ask for fewer --weights")
   })
 }

@@ -19,7 +19,7 @@ test "a schedule can make a good code catastrophic" {
 
 test "a silent loop of two billion steps is found at once" {
   expect is_catastrophic("20000000011,20000000011")
-  expect not is_catastrophic("36264050521,34421436107")
+  expect not is_catastrophic("36264051521,34430236107")
 }
 
 test "the example for 6,5 is a run of 1s" {
