@@ -3,16 +3,19 @@ import cli
 import io
 import system
 import ./candidates { BadCandidate }
-import ./code { Code, bits_text, parse_bits }
+import ./code { Code, Window, bits_text, parse_bits }
+import ./family { Family }
 import ./layer { TooManyPaths }
 import ./measure { WeightCount }
 import ./ranking { Candidate }
 import ./report
+import ./search
 
 // Measures and ranks convolutional codes. A code is its taps in octal, as in 171,133, and may end
 // with a schedule that has a 0 for each omitted bit, as in 171,133/110,101.
 type Command =
   | rank(codes: List<Text>, RankOptions)  // compare codes, each written as CODE or NAME=CODE
+  | search(SearchOptions)                 // find the best taps and schedule for a rate
   | encode(code: Text, bits: Text)        // print the bits that a code sends for a message
 
 data RankOptions {
@@ -20,8 +23,24 @@ data RankOptions {
   weights: WeightCount = 5,  // count the paths of N weights, starting with the distance
 }
 
+data SearchOptions {
+  rate: Text = "1/2",  // message bits over sent bits, such as 3/4
+  window: Window?,  // find the best code for each window of up to K bits
+  outputs: Int?,  // with --window, use N tap patterns (the fewest that the rate allows by default)
+  taps: Text?,  // keep these taps, and find only a schedule
+  weights: WeightCount = 5,  // count the paths of N weights, starting with the distance
+}
+
 Command is cli.Cli
 RankOptions is cli.Cli { file as "-f --file FILE", weights as "-w --weights N" }
+
+SearchOptions is cli.Cli {
+  rate as "-r --rate RATE",
+  window as "-k --window K",
+  outputs as "-n --outputs N",
+  taps as "-t --taps TAPS",
+  weights as "-w --weights N"
+}
 
 // The command can't do what it was asked to.
 type Refusal { message: Text }
@@ -30,12 +49,13 @@ type Outcome { output: Text, exit_code: u8 = 0 }
 
 fn run(command: Command) -> Outcome {
   match command {
-    :rank(codes, options) => rank(codes, options)
-    :encode(notation, bits) => encode(notation, bits)
+    :rank(codes, options) => run_rank(codes, options)
+    :search(options) => run_search(options)
+    :encode(notation, bits) => run_encode(notation, bits)
   }
 }
 
-fn rank(codes: [Text], options: RankOptions) -> Outcome {
+fn run_rank(codes: [Text], options: RankOptions) -> Outcome {
   var all = codes.map(text => candidates.parse(text))
   if options.file is some(file) { all.append(read_candidates(file.path())) }
   if all.is_empty() { fail Refusal { message: "there are no codes to rank" } }
@@ -54,13 +74,49 @@ fn read_candidates(path: Path?) -> List<Candidate> {
   all
 }
 
+fn run_search(options: SearchOptions) -> Outcome {
+  var winners = List<Candidate>()
+  for each in families(options) {
+    champion = search.best(each) else continue
+    winner = Candidate { name: champion.code.notation(), code: champion.code }
+
+    // Each window takes several times as long as the last, so show someone who's waiting how far
+    // it has got.
+    if Terminal.is_terminal(:error) { io.print_error("window {winner.code.window}: {winner.name}") }
+
+    winners.push(winner)
+  }
+
+  if winners.is_empty() {
+    return Outcome { output: "Every code in that family is catastrophic.\n", exit_code: 1 }
+  }
+
+  compare(winners, options.weights)
+}
+
+fn families(options: SearchOptions) -> List<Family> {
+  rate = family.parse_rate(options.rate)
+  match (options.window, options.outputs, options.taps) {
+    (some(longest), chosen, none) => {
+      outputs = chosen else family.fewest_outputs(rate)
+      List.filled_by(longest, shorter => Family(:any_of(outputs, shorter + 1), rate))
+    }
+    (none, none, some(taps)) => {
+      if taps.has('/') { fail Refusal { message: "--taps takes no schedule" } }
+      [Family(:given(candidates.parse(taps).code.taps), rate)]
+    }
+    (none, _, none) => fail Refusal { message: "a search needs --window or --taps" }
+    else => fail Refusal { message: "--taps can't go with --window or --outputs" }
+  }
+}
+
 fn compare(all: [Candidate], weights: WeightCount) -> Outcome {
   standings = ranking.rank(all, weights)
   is_any_sound = standings.any(each => not each.ranked.is_empty())
   Outcome { output: report.text(standings), exit_code: if is_any_sound { 0 } else { 1 } }
 }
 
-fn encode(notation: Str, bits: Str) -> Outcome {
+fn run_encode(notation: Str, bits: Str) -> Outcome {
   code = candidates.parse(notation).code
   message = parse_bits(bits) else fail Refusal { message: "a message is written in 0s and 1s" }
   Outcome { output: "{bits_text(code.encode(message))}\n" }
@@ -72,6 +128,7 @@ fn main() -> u8 {
     message: Text = match failure {
       Refusal(refusal) => refusal.message
       BadCandidate(bad) => "{bad}"
+      family.Mistake(mistake) => mistake.message
       io.Error(error) => "{error}"
       TooManyPaths(_) => "there are too many paths to count exactly, so ask for fewer --weights"
     }

@@ -95,3 +95,27 @@ test "rank refuses bad input, and prints no partial report" with scenarios {
       == refused("there are too many paths to count exactly, so ask for fewer --weights")
   })
 }
+
+test "search ranks the best code of each size" with scenarios {
+  with_tool(() => {
+    expect run_command("search --window 4") == run_command("rank 1,1 3,2 7,5 17,15")
+    expect run_command("search --rate 2/3 --taps 171,133 -w 1")
+      == run_command("rank 171,133/10,11 -w 1")
+    expect run_command("search --rate 2/4 --outputs 3 --window 3").stdout.contains("use 7,")
+    expect run_command("search --taps 6,5")
+      == CommandResult { exit_code: 1, stdout: "Every code in that family is catastrophic.\n" }
+  })
+}
+
+test "search refuses a family that makes no sense" with scenarios {
+  with_tool(() => {
+    expect run_command("search") == refused("a search needs --window or --taps")
+    expect run_command("search -t 7,5 -k 3")
+      == refused("--taps can't go with --window or --outputs")
+    expect run_command("search -t 7,5/1,1") == refused("--taps takes no schedule")
+    expect run_command("search -t 7,5 -r 1/3")
+      == refused("there are too few outputs to send that many bits")
+    expect run_command("search -k 0").exit_code == 2
+    expect run_command("search -k 33").exit_code == 2
+  })
+}
