@@ -63,7 +63,7 @@ test "the search misses no better schedule" {
 }
 
 test "the best distances are the published ones" {
-  for index, distance in [2, 3, 5, 6, 7, 8] {
+  for index, distance in [2, 3, 5, 6, 7, 8, 10, 10] {
     expect best_score(:any_of(2, index + 1), "1/2")?.closest.weight == distance
   }
 

@@ -1,0 +1,23 @@
+import random
+import ./code { Rate }
+
+test "a probe weighs what the encoder sends" (seed: u32) {
+  var rng = random.new(seed)
+  window = 1 + rng.below(32)
+  period = 1 + rng.below(21)
+  taps = List.filled_by(3, _ => u32(rng.below(1 << window) | (1 << (window - 1)) | 1))
+  schedule = u64(1 + rng.below((1 << min(62, 3 * period)) - 1))
+  family = Family(:given(taps), Rate { message: period, sent: period })
+
+  // Some of these are just too long for a word, and those are never used.
+  size = 1 + rng.below(66 - window)
+  bits = List.filled_by(size, at => at == 0 or at == size - 1 or rng.below(2) == 1)
+  message = List.filled(rng.below(period), false) + bits + List.filled(window - 1, false)
+  weight = family.code(taps, schedule).encode(message).count(bit => bit)
+
+  var screen = Screen(family)
+  screen.use_schedule(schedule)
+  screen.learn(message, window)
+  expect not screen.rules_out(taps, weight)
+  expect screen.rules_out(taps, weight + 1) == (size + window - 1 <= 64)
+}
