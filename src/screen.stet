@@ -4,6 +4,7 @@
 // tend to be weak on the same messages. So the screen keeps those that have recently done it, and
 // tries them first. It encodes a whole message at once, as a carry-less product with each tap.
 import ./code { Window }
+import ./detours { Count }
 import ./family { Family, PackedSchedule }
 
 // A message whose last 1 is bit 0, and the column at which that 1 leaves the window. So time runs
@@ -16,7 +17,7 @@ const max_probes = 256
 pub type Screen {
   family: Family,
 
-  // The most recently useful is first.
+  // The most recently useful is first. None is repeated, so that none is counted twice.
   probes: List<Probe>,
 
   // masks[last_column * outputs + output] has the bits of a product that are sent.
@@ -41,11 +42,23 @@ pub fn Screen.use_schedule(edit self, schedule: PackedSchedule) {
   }
 }
 
-// Returns true only if the code with these taps has a message that sends fewer 1s than `distance`.
-pub inline fn Screen.rules_out(edit self, taps: [u32], distance: Int) -> Bool {
-  found = @probes.find_where(probe => @weight(probe, taps) < distance) else return false
-  @move_to_front(found)
-  true
+// Returns true only if the code with these taps has a message that's lighter than the champion's
+// closest paths, or has more messages of that weight than the champion does.
+pub inline fn Screen.rules_out(edit self, taps: [u32], to_match: Count) -> Bool {
+  var ties = 0
+  for index in 0..@probes.size {
+    weight = @weight(@probes[index], taps)
+    if weight > to_match.weight { continue }
+
+    // If the code has nothing lighter, each of these is one detour, and no two are the same.
+    ties += 1
+    if weight < to_match.weight or ties > to_match.paths {
+      @move_to_front(index)
+      return true
+    }
+  }
+
+  false
 }
 
 // Keeps a message, unless its product wouldn't fit in a word. The message has to start at the
@@ -55,11 +68,10 @@ pub fn Screen.learn(edit self, message: [Bool], window: Window) {
   if message.size - first > 64 { return }
   var packed: u64 = 0
   for bit in message[first..message.size - (window - 1)] { packed = (packed << 1) | u64(Int(bit)) }
+  probe = Probe { message: packed, last_column: (message.size - 1) % @family.rate.message }
+  if @probes.has(probe) { return }
   @probes.truncate(max_probes - 1)
-  @probes.insert(0, Probe {
-    message: packed,
-    last_column: (message.size - 1) % @family.rate.message,
-  })
+  @probes.insert(0, probe)
 }
 
 inline fn Screen.weight(self, probe: Probe, taps: [u32]) -> Int {

@@ -1,6 +1,8 @@
 import random
 import ./code { Rate }
 
+fn closest(weight: Int, paths: Int) -> Count { Count { weight, paths, wrong_bits: paths } }
+
 test "a probe weighs what the encoder sends" (seed: u32) {
   var rng = random.new(seed)
   window = 1 + rng.below(32)
@@ -18,6 +20,19 @@ test "a probe weighs what the encoder sends" (seed: u32) {
   var screen = Screen(family)
   screen.use_schedule(schedule)
   screen.learn(message, window)
-  expect not screen.rules_out(taps, weight)
-  expect screen.rules_out(taps, weight + 1) == (size + window - 1 <= 64)
+  expect not screen.rules_out(taps, closest(weight, 1))
+  expect screen.rules_out(taps, closest(weight + 1, 1)) == (size + window - 1 <= 64)
+}
+
+test "a tie rules a code out only if it has more closest paths" {
+  var screen = Screen(Family(:given([7, 4]), Rate { message: 1, sent: 2 }))
+  screen.use_schedule(0b11)
+
+  // These are the code's two detours of weight 4.
+  screen.learn([true, false, false], 3)
+  screen.learn([true, false, false], 3)
+  expect not screen.rules_out([7, 4], closest(4, 1))
+  screen.learn([true, true, false, false], 3)
+  expect screen.rules_out([7, 4], closest(4, 1))
+  expect not screen.rules_out([7, 4], closest(4, 2))
 }

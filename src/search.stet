@@ -59,9 +59,8 @@ fn challenge(edit champion: Champion?, challenger: Champion) {
 simd fn Worker.try_run(edit self, family: Family, run: Run) {
   @screen.use_schedule(run.schedule)
   family.each_member(run, taps => {
-    if not @screen.rules_out(taps, @distance_to_match()) {
-      @try_code(family.code(taps, run.schedule))
-    }
+    if @champion is some(held) and @screen.rules_out(taps, held.score.closest) { return }
+    @try_code(family.code(taps, run.schedule))
   })
 }
 
@@ -70,14 +69,6 @@ fn Worker.try_code(edit self, code: Code) {
   if runaway.find(graph, 0) is not none { return }
 
   var detours = Detours(graph)
-  closest = detours.next_nonzero_count()
-  if closest.weight < @distance_to_match() {
-    @screen.learn(detours.lightest_message() else panic("a detour has been counted"), code.window)
-  } else {
-    challenge(edit @champion, Champion { code, score: Score(code, closest) })
-  }
-}
-
-fn Worker.distance_to_match(self) -> Int {
-  if @champion is some(held) { held.score.closest.weight } else { 1 }
+  challenge(edit @champion, Champion { code, score: Score(code, detours.next_nonzero_count()) })
+  @screen.learn(detours.lightest_message() else panic("a detour has been counted"), code.window)
 }
