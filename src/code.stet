@@ -18,7 +18,7 @@ pub type Code {
   pub readonly taps: List<u32>,
   pub readonly schedule: Schedule,
   pub readonly window: Window,
-}
+} where schedule.size >= 1 and schedule[0].size >= 1
 
 // A code sends `sent` bits for every `message` bits.
 pub data Rate { message: Int, sent: Int }

@@ -19,6 +19,9 @@ pub type Profile {
 }
   claim shows_distance(@code, @example, @closest.weight)
 
+  // Only a Profile can be ranked, so a code that fails this can't be recommended.
+  claim runaway.find(Graph(@code), silent_bits_shown) is none
+
 // Tests that the message differs from all zeros in exactly `distance` sent bits. It has to leave
 // the window clear, or more differences could follow.
 pub fn shows_distance(code: Code, message: [Bool], distance: Int) -> Bool {
@@ -33,6 +36,8 @@ pub type WeightCount = Int where it >= 1, "must be at least 1"
 const silent_bits_shown = 24
 
 pub fn measure(code: Code, weights: WeightCount) -> Verdict {
+  claim if succeeds and result is :sound(profile) { profile.code == code }
+
   graph = Graph(code)
   if runaway.find(graph, silent_bits_shown) is some(example) { return :catastrophic(example) }
 

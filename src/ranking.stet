@@ -19,6 +19,20 @@ pub type Standings {
   pub readonly ranked: List<Contender>,
   pub readonly rejected: List<Reject>,
 }
+  claim is_in_order(@ranked)
+
+spec fn is_in_order(ranked: [Contender]) -> Bool {
+  every i in 0..ranked.size {
+    every j in 0..i { protects_as_well(ranked[j].profile, ranked[i].profile) }
+  }
+}
+
+// The spec's rule: a greater distance, or the same with no more closest paths per message bit.
+spec fn protects_as_well(a: Profile, b: Profile) -> Bool {
+  a.closest.weight > b.closest.weight
+    or (a.closest.weight == b.closest.weight
+      and a.closest.paths * b.code.period() <= b.closest.paths * a.code.period())
+}
 
 // Returns the standings for each rate, in the order that the rates first appear.
 pub fn rank(candidates: [Candidate], weights: WeightCount) -> List<Standings> {
@@ -42,6 +56,9 @@ fn Standings.new(rate: Rate, candidates: [Candidate], weights: WeightCount) -> S
 
 // Codes that tie in every way stay in the order that they were given.
 fn best_first(take contenders: List<Contender>) -> List<Contender> {
+  claim is_permutation(result, old contenders)
+  claim is_in_order(result)
+
   contenders.sort_with((a, b) => a.score().beats(b.score()))
   contenders
 }
