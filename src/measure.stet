@@ -20,7 +20,7 @@ pub type Profile {
   claim shows_distance(@code, @example, @closest.weight)
 
   // Only a Profile can be ranked, so a code that fails this can't be recommended.
-  claim runaway.find(Graph(@code), silent_bits_shown) is none
+  claim runaway.find(Graph(@code), silent_bits_shown(@code)) is none
 
 // Tests that the message differs from all zeros in exactly `distance` sent bits. It has to leave
 // the window clear, or more differences could follow.
@@ -32,14 +32,14 @@ pub fn shows_distance(code: Code, message: [Bool], distance: Int) -> Bool {
 // The number of weights to count, starting with the distance.
 pub type WeightCount = Int where it >= 1, "must be at least 1"
 
-// A catastrophic code's example shows this many silent bits.
-const silent_bits_shown = 24
+// A catastrophic code's example goes on for long enough to show that its 1s keep coming.
+fn silent_bits_shown(code: Code) -> Size { max(24, code.window + code.period()) }
 
 pub fn measure(code: Code, weights: WeightCount) -> Verdict {
   claim if succeeds and result is :sound(profile) { profile.code == code }
 
   graph = Graph(code)
-  if runaway.find(graph, silent_bits_shown) is some(example) { return :catastrophic(example) }
+  if runaway.find(graph, silent_bits_shown(code)) is some(example) { return :catastrophic(example) }
 
   var detours = Detours(graph)
   closest = detours.next_nonzero_count()

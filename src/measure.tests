@@ -79,3 +79,9 @@ test "no short message is closer than the distance" (seed: u32) {
     expect sent.count(bit => bit) >= profile.closest.weight
   }
 }
+
+test "a catastrophic code's example shows a silent 1, however long the schedule" {
+  row = "1".repeat(99) + "0"
+  :catastrophic(example) = measure(Code.parse("1,1/{row},{row}"), 1) else panic("it loses a bit")
+  expect example.silent.has(true)
+}
