@@ -85,3 +85,17 @@ test "a catastrophic code's example shows a silent 1, however long the schedule"
   :catastrophic(example) = measure(Code.parse("1,1/{row},{row}"), 1) else panic("it loses a bit")
   expect example.silent.has(true)
 }
+
+// The model can't reach these windows. Rewriting the code moves the place where the two walks meet.
+test "a longer code's counts double when it's mirrored and its schedule is written twice" (
+  seed: u32,
+) {
+  var rng = random.new(seed)
+  code = model.random_code(edit rng, 14)
+  :sound(profile) = measure(code, 2) else return
+  taps = code.taps.map(tap => tap.reverse_bits() >> (32 - code.window))
+  rewritten = Code(taps, code.schedule.map(row => (row + row).reversed()))
+  expect profile_of(rewritten.notation(), 2).spectrum() == profile.spectrum().map(count => {
+    Count { ..count, paths: 2 * count.paths, wrong_bits: 2 * count.wrong_bits }
+  })
+}

@@ -66,5 +66,7 @@ fn best_first(take contenders: List<Contender>) -> List<Contender> {
 // Tests whether this is the code to choose if the decoder can be no larger than its own.
 pub fn Standings.is_best_for_its_size(self, place: Int) -> Bool {
   states = @ranked[place].profile.code.states()
-  @ranked[..place].all(better => better.profile.code.states() > states)
+
+  // Looking backward stops at the last code of this size, so a long table doesn't take square time.
+  @ranked[..place].find_last_where(better => better.profile.code.states() <= states) is none
 }

@@ -39,3 +39,20 @@ test "it agrees with the model, and its example stays silent without settling" (
     expect example.silent.last_items(code.window + code.period()).has(true)
   }
 }
+
+// Treats the bits as a polynomial's coefficients, modulo 2.
+fn common_factor(a: u32, b: u32) -> u32 {
+  if b == 0 { return a }
+  if a < b { return common_factor(b, a) }
+  common_factor(a ^ (b << (a.bit_width() - b.bit_width())), b)
+}
+
+// This is Massey and Sain's test, which reaches windows that are too long for the model.
+test "with no schedule, a code is catastrophic just when its taps share a factor" (seed: u32) {
+  var rng = random.new(seed)
+  for window in 1..=max_window {
+    a = u32(rng.below(1 << window) | 1)
+    b = u32(rng.below(1 << window) | (1 << (window - 1)))
+    expect is_catastrophic("{a.to_radix(8)},{b.to_radix(8)}") == (common_factor(a, b) != 1)
+  }
+}

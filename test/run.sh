@@ -1,5 +1,37 @@
 #!/bin/sh
-# Runs the built program, $PROGRAM.
+# Runs the built program, $PROGRAM, on large inputs. Unlike the tests, it uses several cores.
 set -eu
 
+# Checks that the file `out` has this line, whatever its columns' widths.
+expect_line() {
+  tr -s ' ' < out | grep -qxF -- "$1" || { echo "expected '$1' in:"; head -n 40 out; exit 1; }
+}
+
+# Feeds the report's first example back through the encoder, and counts the 1s.
+expect_example() {
+  input=$(awk '$1 == "input" { print $2; exit }' out)
+  ones=$("$PROGRAM" encode "$1" "$input" | tr -cd 1 | wc -c)
+  [ "$ones" -eq "$2" ] || { echo "$1: $input sends $ones 1s, and not $2"; exit 1; }
+}
+
 test "$("$PROGRAM" encode 171,133 1000000)" = 11101111000111
+
+# Galileo's code has a published distance of 35.
+"$PROGRAM" rank 46321,51271,63667,70535 > out
+expect_line '46321,51271,63667,70535: distance 35'
+expect_example 46321,51271,63667,70535 35
+
+# Layland and Lushbaugh's code has the longest window allowed, and a published distance of 28.
+"$PROGRAM" rank 36264051521,34430236107 > out
+expect_line '36264051521,34430236107: distance 28'
+expect_example 36264051521,34430236107 28
+
+# The published optimum for a window of 14 has distance 16, with one closest path.
+"$PROGRAM" search --window 14 > out
+expect_line ' 1 37505,22327 8192 16 1.00 2.00 9.0 dB recommended'
+
+# A long list, in which many large codes rank above many small ones.
+awk 'BEGIN { for (i = 0; i < 50000; i++) print "a" i "=7,5\nb" i "=15,17" }' > codes
+"$PROGRAM" rank --weights 1 --file codes > out
+expect_line 'Rate 1/2: use b0'
+expect_line ' 50001 a0 4 5 1.00 1.00 4.0 dB best for its size'
