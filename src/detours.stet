@@ -62,6 +62,9 @@ pub simd fn Detours.next_count(edit self) -> Count {
   Count { weight, paths, wrong_bits }
 }
 
+// The number of bundles that the next count starts by extending.
+pub fn Detours.next_cost(self) -> Int { min(@forward.frontier_size(), @backward.frontier_size()) }
+
 // Skips the weights that have no detours.
 pub fn Detours.next_nonzero_count(edit self) -> Count {
   loop {

@@ -19,8 +19,8 @@ type Command =
   | encode(code: Text, bits: Text)        // print the bits that a code sends for a message
 
 data RankOptions {
-  file: cli.FileOrDash?,     // read more codes from this file, one on each line
-  weights: WeightCount = 5,  // count the paths of N weights, starting with the distance
+  file: cli.FileOrDash?,  // read more codes from this file, one on each line
+  weights: WeightCount?,  // count N weights from the distance up (by default 5, or fewer if costly)
 }
 
 data SearchOptions {
@@ -28,7 +28,7 @@ data SearchOptions {
   window: Window?,  // find the best code for each window of up to K bits
   outputs: Int?,  // with --window, use N tap patterns (the fewest that the rate allows by default)
   taps: Text?,  // keep these taps, and find only a schedule
-  weights: WeightCount = 5,  // count the paths of N weights, starting with the distance
+  weights: WeightCount?,  // count N weights from the distance up (by default 5, or fewer if costly)
 }
 
 Command is cli.Cli
@@ -110,7 +110,7 @@ fn families(options: SearchOptions) -> List<Family> {
   }
 }
 
-fn compare(all: [Candidate], weights: WeightCount) -> Outcome {
+fn compare(all: [Candidate], weights: WeightCount?) -> Outcome {
   standings = ranking.rank(all, weights)
   is_any_sound = standings.any(each => not each.ranked.is_empty())
   Outcome { output: report.text(standings), exit_code: if is_any_sound { 0 } else { 1 } }

@@ -35,7 +35,8 @@ pub type WeightCount = Int where it >= 1, "must be at least 1"
 // A catastrophic code's example goes on for long enough to show that its 1s keep coming.
 fn silent_bits_shown(code: Code) -> Size { max(24, code.window + code.period()) }
 
-pub fn measure(code: Code, weights: WeightCount) -> Verdict {
+// Counts exactly as many weights as it's asked to, or with none, those that `is_worth_counting`.
+pub fn measure(code: Code, weights: WeightCount?) -> Verdict {
   claim if succeeds and result is :sound(profile) { profile.code == code }
 
   graph = Graph(code)
@@ -49,8 +50,21 @@ pub fn measure(code: Code, weights: WeightCount) -> Verdict {
   }
 
   var heavier = List<Count>()
-  for _ in 1..weights { heavier.push(detours.next_count()) }
+  while is_worth_counting(1 + heavier.size, weights, detours.next_cost()) {
+    heavier.push(detours.next_count())
+  }
+
   :sound(Profile { code, closest, heavier, example })
+}
+
+const usual_weights = 5
+const max_usual_cost = 1 << 18
+
+// For a long window at a high rate, each weight takes many times the memory of the last, and five
+// could take hundreds of gigabytes. A ranking needs only the first, so by default it stops early.
+fn is_worth_counting(counted: Int, asked: WeightCount?, next_cost: Int) -> Bool {
+  if asked is some(weights) { return counted < weights }
+  counted < usual_weights and next_cost <= max_usual_cost
 }
 
 pub fn Profile.spectrum(self) -> List<Count> { [@closest] + @heavier }

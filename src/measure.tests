@@ -99,3 +99,9 @@ test "a longer code's counts double when it's mirrored and its schedule is writt
     Count { ..count, paths: 2 * count.paths, wrong_bits: 2 * count.wrong_bits }
   })
 }
+
+test "by default it counts five weights unless they're costly, but a request is always met" {
+  expect measure(Code.parse("171,133"), none) is :sound(profile) and profile.spectrum().size == 5
+  expect not is_worth_counting(1, none, max_usual_cost + 1)
+  expect is_worth_counting(1, 2, max_usual_cost + 1)
+}

@@ -35,13 +35,13 @@ spec fn protects_as_well(a: Profile, b: Profile) -> Bool {
 }
 
 // Returns the standings for each rate, in the order that the rates first appear.
-pub fn rank(candidates: [Candidate], weights: WeightCount) -> List<Standings> {
+pub fn rank(candidates: [Candidate], weights: WeightCount?) -> List<Standings> {
   candidates
     .group_by(each => each.code.rate())
     .map((rate, group) => Standings(rate, group, weights))
 }
 
-fn Standings.new(rate: Rate, candidates: [Candidate], weights: WeightCount) -> Standings {
+fn Standings.new(rate: Rate, candidates: [Candidate], weights: WeightCount?) -> Standings {
   var contenders = List<Contender>(), rejected = List<Reject>()
   for index, verdict in take parallel.map(candidates, each => measure(each.code, weights)) {
     Candidate { name, code } = candidates[index]

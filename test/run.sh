@@ -26,6 +26,12 @@ expect_example 46321,51271,63667,70535 35
 expect_line '36264051521,34430236107: distance 28'
 expect_example 36264051521,34430236107 28
 
+# Five weights of this one wouldn't fit in memory, so the default has to stop sooner.
+code=36264051521,34430236107/111111010000011,100000101111100
+"$PROGRAM" rank $code > out
+expect_line "$code: distance 8, counts per 15 message bits"
+expect_example $code 8
+
 # The published optimum for a window of 14 has distance 16, with one closest path.
 "$PROGRAM" search --window 14 > out
 expect_line ' 1 37505,22327 8192 16 1.00 2.00 9.0 dB recommended'
