@@ -13,3 +13,14 @@ SPEC.md is a brief, so these are our readings of it.
 3. A code that can turn finitely many channel errors into endless decoding errors is never recommended, and no other code is rejected.
 4. A greater distance always ranks higher, and ties in distance go to the code with fewer closest paths.
 5. A search never misses a code in its family that's better than the one it reports.
+
+## Other rules that a user would notice
+- Shorter tap patterns are padded with zeros on the left. Zeros that all of them have on the right aren't part of the window, so 554,744 is 133,171.
+- A pattern of 0, or a schedule that sends nothing at all, is refused. A row or a column of 0s is allowed, and a pattern that's never sent still counts toward the window.
+- A schedule that loses a message bit altogether counts as catastrophic, as does any rate above 1.
+- A catastrophic code has no distance. Its example is the start of an endless input that sends only a few 1s.
+- An example starts at the schedule's first column, so it may begin with 0s. It ends with the 0s that clear the window.
+- One bad candidate, or a count above 2^63 - 1, refuses the whole run, with no partial report.
+- A name can't be blank or have control characters. Names needn't be different.
+- A search's `--rate` isn't reduced, so 2/4 tries schedules of two columns. Its schedules can have at most 64 places (outputs times columns), and it refuses a rate above 1.
+- A search reports one code for each window that has a sound one. Of codes that tie, it always picks the same one, on any number of cores. It shows its progress if standard error is a terminal.
