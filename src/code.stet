@@ -19,6 +19,9 @@ pub type Code {
   pub readonly schedule: Schedule,
   pub readonly window: Window,
 } where schedule.size >= 1 and schedule[0].size >= 1
+  claim @schedule.size == @taps.size
+  claim every row in @schedule { row.size == @schedule[0].size }
+  claim every tap in @taps { u64(tap) >> @window == 0 }
 
 // A code sends `sent` bits for every `message` bits.
 pub data Rate { message: Int, sent: Int }
@@ -46,7 +49,12 @@ pub fn Code.new(taps: [u32], take schedule: Schedule) -> Code {
   // Some tables pad their patterns on the right, as in 554,744 for 133,171. A decoder needn't
   // remember bits that nothing taps, so they aren't part of the window.
   var tapped: u32 = 0
-  for tap in taps { tapped |= tap }
+  for done, tap in taps {
+    invariant every earlier in taps[..done] { earlier & tapped == earlier }
+
+    tapped |= tap
+  }
+
   padding = tapped.trailing_zeros()
   Code { taps: taps.map(tap => tap >> padding), schedule, window: tapped.bit_width() - padding }
 }
@@ -88,12 +96,22 @@ pub fn Code.states(self) -> Int { 1 << (@window - 1) }
 // Returns the bits that are sent for a message, starting from a window of zeros and the schedule's
 // first column. It adds no zeros to clear the window at the end.
 pub fn Code.encode(self, message: [Bool]) -> List<Bool> {
+  claim result.count(bit => bit) == @ones_sent(message)
+
   var sent = List<Bool>()
   for time in 0..message.size {
+    invariant sent.count(bit => bit) == @ones_sent(message[..time])
+
+    spec so_far = message[..time + 1]
+    prove so_far[..time] == message[..time]
     for output, tap in @taps {
+      invariant sent.count(bit => bit) == @ones_sent(message[..time]) + @last_ones(so_far, output)
+
       if not @schedule[output][time % @period()] { continue }
       var parity = false
       for age in 0..min(@window, time + 1) {
+        invariant parity == @last_parity(so_far, tap, age)
+
         is_tapped = (tap >> (@window - 1 - age)) & 1 == 1
         if is_tapped and message[time - age] { parity = not parity }
       }
@@ -103,6 +121,32 @@ pub fn Code.encode(self, message: [Bool]) -> List<Bool> {
   }
 
   sent
+}
+
+// The number of 1s that `encode` sends. The claims about distances and catastrophe use this, since
+// it's defined for a message of any length.
+pub spec fn Code.ones_sent(self, message: [Bool]) -> Int {
+  claim result >= 0
+
+  if message.is_empty() { return 0 }
+  @ones_sent(message[..message.size - 1]) + @last_ones(message, @taps.size)
+}
+
+// The number of 1s that the first few outputs send for the message's last bit.
+pub spec fn Code.last_ones(self, message: [Bool], outputs: Int) -> Int {
+  claim result >= 0
+
+  if message.is_empty() or not (1 <= outputs <= @taps.size) { return 0 }
+  is_sent = @schedule[outputs - 1][(message.size - 1) % @period()]
+  is_one = @last_parity(message, @taps[outputs - 1], min(@window, message.size))
+  @last_ones(message, outputs - 1) + Int(is_sent and is_one)
+}
+
+// The parity of those that are tapped among the message's last few bits.
+pub spec fn Code.last_parity(self, message: [Bool], tap: u32, bits: Int) -> Bool {
+  if not (1 <= bits <= min(@window, message.size)) { return false }
+  is_tapped = (tap >> (@window - bits)) & 1 == 1
+  @last_parity(message, tap, bits - 1) != (is_tapped and message[message.size - bits])
 }
 
 // Returns none unless the text is one or more 0s and 1s.

@@ -1,4 +1,6 @@
 // The state graph of a code. It's never stored: an edge is worked out from the bits of its window.
+part proofs/graph
+
 import ./code { Code, max_window }
 
 // The number of earlier message bits that an encoder remembers.
@@ -21,11 +23,23 @@ pub type Graph {
   // For each column of the schedule, the taps whose outputs are sent.
   pub readonly columns: List<List<u32>>,
 }
+  claim @columns.size >= 1
+  claim every taps in @columns {
+    every tap in taps { tap >> @memory <= 1 }
+  }
 
 pub fn Graph.new(code: Code) -> Graph {
+  claim result.is_of(code)
+
   var columns = List.filled(code.period(), List<u32>())
   for output, row in code.schedule {
+    invariant columns.size == code.period()
+    invariant every at, taps in columns { taps == sent_taps(code, at, output) }
+
     for column, is_sent in row {
+      invariant columns.size == code.period()
+      invariant every at, taps in columns { taps == sent_taps(code, at, output + Int(at < column)) }
+
       if is_sent { columns[column].push(code.taps[output]) }
     }
   }
@@ -34,6 +48,12 @@ pub fn Graph.new(code: Code) -> Graph {
 }
 
 pub inline fn Graph.edge(self, from: Node, bit: Bool) -> Edge {
+  claim if @has(place_of(from)) {
+    place_of(result.to) == @after(place_of(from), bit)
+      and result.weight == @weight(place_of(from), bit)
+      and result.drops_one == @drops_one(place_of(from), bit)
+  }
+
   window = (u32(Int(bit)) << @memory) | state_of(from)
   column = column_of(from)
   Edge {
@@ -46,6 +66,10 @@ pub inline fn Graph.edge(self, from: Node, bit: Bool) -> Edge {
 // Returns the graph with time running backward, which is that of the code's mirror image.
 pub fn Graph.reversed(self) -> Graph {
   columns = @columns.reversed().map(taps => taps.map(tap => mirrored(tap, @memory + 1)))
+  prove every taps in columns {
+    every tap in taps { u64(tap) >> (@memory + 1) == 0 }
+  }
+
   Graph { memory: @memory, columns }
 }
 
@@ -74,6 +98,7 @@ pub inline fn parity(bits: u32) -> Int { bits.count_ones() & 1 }
 // Reverses the order of the lowest `width` bits.
 pub inline fn mirrored(bits: u32, width: Int) -> u32 {
   require 0 <= width <= max_window
+  claim u64(result) >> width == 0
 
   u32(u64(bits.reverse_bits()) >> (32 - width))
 }

@@ -3,7 +3,7 @@ import parallel
 import ./code { Code, Rate }
 import ./measure { Profile, WeightCount, measure }
 import ./runaway { Runaway }
-import ./score { Score }
+import ./score { Score, is_an_order, is_in_line }
 
 pub data Candidate { name: Text, code: Code }
 pub data Contender { name: Text, profile: Profile }
@@ -59,8 +59,21 @@ fn best_first(take contenders: List<Contender>) -> List<Contender> {
   claim is_permutation(result, old contenders)
   claim is_in_order(result)
 
+  proof scores_can_be_sorted(contenders)
   contenders.sort_with((a, b) => a.score().beats(b.score()))
   contenders
+}
+
+proof fn scores_can_be_sorted(contenders: [Contender]) {
+  claim is_strict_weak_order(contenders, (a, b) => a.score().is_ahead_of(b.score()))
+
+  prove every a in contenders {
+    every b in contenders {
+      every c in contenders { is_in_line(a.score(), b.score(), c.score()) }
+    }
+  } by {
+    is_an_order(a.score(), b.score(), c.score())
+  }
 }
 
 // Tests whether this is the code to choose if the decoder can be no larger than its own.

@@ -12,6 +12,8 @@ pub fn Score.new(code: Code, closest: Count) -> Score {
 // The greater distance wins, then fewer closest paths, then the smaller decoder, and then fewer
 // wrong bits. Counts are compared per message bit, by cross-multiplying.
 pub fn Score.beats(self, other: Score) -> Bool {
+  claim result == @is_ahead_of(other)
+
   if @closest.weight != other.closest.weight { return @closest.weight > other.closest.weight }
 
   own_paths = i128(@closest.paths) * other.period
@@ -20,4 +22,35 @@ pub fn Score.beats(self, other: Score) -> Bool {
   if @states != other.states { return @states < other.states }
 
   i128(@closest.wrong_bits) * other.period < i128(other.closest.wrong_bits) * @period
+}
+
+// The same rule, as claims use it.
+pub spec fn Score.is_ahead_of(self, other: Score) -> Bool {
+  opaque
+  more_paths = @closest.paths * other.period - other.closest.paths * @period
+  more_errors = @closest.wrong_bits * other.period - other.closest.wrong_bits * @period
+  (-@closest.weight, more_paths, @states, more_errors) < (-other.closest.weight, 0, other.states, 0)
+}
+
+pub spec fn is_in_line(a: Score, b: Score, c: Score) -> Bool {
+  not (a.is_ahead_of(b) and b.is_ahead_of(a))
+    and (not a.is_ahead_of(c) or a.is_ahead_of(b) or b.is_ahead_of(c))
+}
+
+// The rule never goes in a circle, so a list has a best code, whatever order it's given in.
+pub proof fn is_an_order(a: Score, b: Score, c: Score) {
+  claim is_in_line(a, b, c)
+
+  fractions_compare(a.closest.paths, a.period, b.closest.paths, b.period, c.closest.paths, c.period)
+  fractions_compare(
+    a.closest.wrong_bits, a.period, b.closest.wrong_bits, b.period, c.closest.wrong_bits, c.period,
+  )
+}
+
+// If a/p >= b/q >= c/r, then a/p >= c/r, and those are equal only if all three are.
+proof fn fractions_compare(a: Int, p: Int, b: Int, q: Int, c: Int, r: Int) {
+  require p >= 1, q >= 1, r >= 1
+  claim if a * q >= b * p and b * r >= c * q {
+    a * r >= c * p and (a * r > c * p or (a * q == b * p and b * r == c * q))
+  }
 }
