@@ -3,6 +3,7 @@ import ./code { Code }
 import ./detours { Count, Detours }
 import ./graph { Graph }
 import ./runaway { Runaway }
+import ./silence { is_safe, sound_graph_is_safe }
 
 pub type Verdict = sound(Profile) | catastrophic(Runaway)
 
@@ -20,7 +21,7 @@ pub type Profile {
   claim shows_distance(@code, @example, @closest.weight)
 
   // Only a Profile can be ranked, so a code that fails this can't be recommended.
-  claim runaway.find(Graph(@code), silent_bits_shown(@code)) is none
+  claim is_safe(@code)
 
 // Tests that the message differs from all zeros in exactly `distance` sent bits. It has to leave
 // the window clear, or more differences could follow.
@@ -42,6 +43,7 @@ pub fn measure(code: Code, weights: WeightCount?) -> Verdict {
   graph = Graph(code)
   if runaway.find(graph, silent_bits_shown(code)) is some(example) { return :catastrophic(example) }
 
+  proof sound_graph_is_safe(code, graph)
   var detours = Detours(graph)
   closest = detours.next_nonzero_count()
   example = detours.lightest_message() else panic("a detour has been counted")

@@ -44,6 +44,38 @@ pub spec fn Graph.drops_one(self, place: Place, bit: Bool) -> Bool {
   window_of(place.state, bit, @memory) & 1 == 1
 }
 
+// The two edges into a place differ in the bit that they drop. These give where one of them comes
+// from, and its message bit.
+pub spec fn Graph.before(self, place: Place, dropped: Bool) -> Place {
+  opaque
+
+  claim if @has(place) { @has(result) }
+
+  column = if place.column == 0 { @columns.size - 1 } else { place.column - 1 }
+  Place { state: window_into(place.state, dropped) & ~(u32(1) << @memory), column }
+}
+
+pub spec fn Graph.bit_into(self, place: Place, dropped: Bool) -> Bool {
+  opaque
+  window_into(place.state, dropped) >> @memory == 1
+}
+
+pub fn window_into(state: u32, dropped: Bool) -> u32 { (state <<% 1) | u32(Int(dropped)) }
+
+pub proof fn back_then_forward(graph: Graph, to: Place, dropped: Bool) {
+  require graph.has(to)
+  claim graph.after(graph.before(to, dropped), graph.bit_into(to, dropped)) == to
+  claim graph.drops_one(graph.before(to, dropped), graph.bit_into(to, dropped)) == dropped
+  claim window_of(graph.before(to, dropped).state, graph.bit_into(to, dropped), graph.memory)
+    == window_into(to.state, dropped)
+}
+
+pub proof fn forward_then_back(graph: Graph, from: Place, bit: Bool) {
+  require graph.has(from)
+  claim graph.before(graph.after(from, bit), graph.drops_one(from, bit)) == from
+  claim graph.bit_into(graph.after(from, bit), graph.drops_one(from, bit)) == bit
+}
+
 pub spec fn Graph.is_of(self, code: Code) -> Bool {
   @memory == code.window - 1
     and @columns.size == code.period()
