@@ -3,7 +3,7 @@ import ./code { Code }
 import ./detours { Count, Detours }
 import ./graph { Graph }
 import ./runaway { Runaway }
-import ./silence { is_safe, sound_graph_is_safe }
+import ./silence { hidden_one_is_unsafe, is_safe, reach, sound_graph_is_safe }
 
 pub type Verdict = sound(Profile) | catastrophic(Runaway)
 
@@ -30,6 +30,37 @@ pub fn shows_distance(code: Code, message: [Bool], distance: Int) -> Bool {
   message.size - last_one >= code.window and code.encode(message).count(bit => bit) == distance
 }
 
+// Tests that the example has a 1 deeper in its silence than a safe code allows. A shorter silence
+// would show nothing, since safe codes have those too.
+fn shows_catastrophe(code: Code, example: Runaway) -> Bool {
+  claim if result { not is_safe(code) }
+
+  steps = reach(code)
+  if example.silent.size <= 2 * steps or not is_silent(code, example) { return false }
+  at = example.silent[steps..example.silent.size - steps].find(true) else return false
+  proof {
+    message = example.lead_in + example.silent
+    prove message[..example.lead_in.size] == example.lead_in
+    hidden_one_is_unsafe(code, message, example.lead_in.size, example.lead_in.size + steps + at)
+  }
+
+  true
+}
+
+// Tests that the encoder sends no 1s after the lead-in, though the message still has some.
+fn is_silent(code: Code, example: Runaway) -> Bool {
+  claim result == stays_silent(code, example)
+
+  example.silent.has(true)
+    and code.encode(example.lead_in + example.silent).count(bit => bit)
+      == code.encode(example.lead_in).count(bit => bit)
+}
+
+pub spec fn stays_silent(code: Code, example: Runaway) -> Bool {
+  example.silent.has(true)
+    and code.ones_sent(example.lead_in + example.silent) == code.ones_sent(example.lead_in)
+}
+
 // The number of weights to count, starting with the distance.
 pub type WeightCount = Int where it >= 1, "must be at least 1"
 
@@ -38,10 +69,23 @@ fn silent_bits_shown(code: Code) -> Size { max(24, code.window + code.period()) 
 
 // Counts exactly as many weights as it's asked to, or with none, those that `is_worth_counting`.
 pub fn measure(code: Code, weights: WeightCount?) -> Verdict {
-  claim if succeeds and result is :sound(profile) { profile.code == code }
+  claim if succeeds {
+    match result {
+      :sound(profile) => profile.code == code
+      :catastrophic(example) => not is_safe(code) and stays_silent(code, example)
+    }
+  }
 
   graph = Graph(code)
-  if runaway.find(graph, silent_bits_shown(code)) is some(example) { return :catastrophic(example) }
+  shown = silent_bits_shown(code)
+  if runaway.find(graph, 2 * reach(code) + shown) is some(long) {
+    example = Runaway { lead_in: long.lead_in, silent: long.silent.first_items(shown) }
+    if not (shows_catastrophe(code, long) and is_silent(code, example)) {
+      panic("the encoder disagrees with the test for catastrophe")
+    }
+
+    return :catastrophic(example)
+  }
 
   proof sound_graph_is_safe(code, graph)
   var detours = Detours(graph)

@@ -53,6 +53,23 @@ test "the check on an example rejects a wrong weight, a cut-off message and one 
   expect not shows_distance(code, [false, false, false], 0)
 }
 
+fn example_of(lead_in: Str, silent: Str) -> Runaway {
+  Runaway { lead_in: lead_in.bytes.map(c => c == '1'), silent: silent.bytes.map(c => c == '1') }
+}
+
+test "the check on a catastrophic example rejects one that's loud, short or has no deep 1" {
+  code = Code.parse("6,5")
+  expect shows_catastrophe(code, example_of("11", "1".repeat(65)))
+  expect not shows_catastrophe(code, example_of("11", "1".repeat(64)))
+  expect not shows_catastrophe(code, example_of("1", "1".repeat(65)))
+  expect not shows_catastrophe(code, example_of("11", "1".repeat(65) + "0"))
+  expect not shows_catastrophe(code, example_of("100", "0".repeat(65)))
+
+  // A safe code can send nothing for a 1, but not for long.
+  expect is_silent(Code.parse("7,5"), example_of("10", "1"))
+  expect not shows_catastrophe(Code.parse("7,5"), example_of("10", "1"))
+}
+
 test "it agrees with the model at every weight" (seed: u32) {
   var rng = random.new(seed)
   for _ in 0..5 {

@@ -2,6 +2,9 @@
 import ./code { Code, max_window }
 import ./graph { Graph, Place, edge_is_sent, forward_then_back }
 
+// How far a message's 1 can be from every sent 1, unless the code is catastrophic.
+pub fn reach(code: Code) -> Int { max_window * code.period() }
+
 // No 1 of any message is in the middle of a long silence. So a message that sends only so many 1s
 // has only so many itself, and finitely many channel errors can't pass for endless wrong bits.
 pub spec fn is_safe(code: Code) -> Bool {
@@ -13,7 +16,7 @@ pub spec fn is_safe(code: Code) -> Bool {
 
 // Tests whether the message has a 1 at this time, but the encoder sends none within reach of it.
 pub spec fn hides_one(code: Code, message: [Bool], time: Int) -> Bool {
-  steps = max_window * code.period()
+  steps = reach(code)
   steps <= time < message.size - steps
     and message[time]
     and code.ones_sent(message[..time + steps + 1]) == code.ones_sent(message[..time - steps])
@@ -114,7 +117,7 @@ proof fn no_one_hides(code: Code, graph: Graph, message: [Bool], time: Int) {
   claim not hides_one(code, message, time)
 
   if hides_one(code, message, time) {
-    steps = max_window * code.period()
+    steps = reach(code)
     sent_ones_stay_sent(code, message, time - steps, time)
     sent_ones_stay_sent(code, message, time + 1, time + steps + 1)
     prove message[..time] + [true] == message[..time + 1]
@@ -139,4 +142,15 @@ pub proof fn sound_graph_is_safe(code: Code, graph: Graph) {
   } by {
     no_one_hides(code, graph, message, time)
   }
+}
+
+pub proof fn hidden_one_is_unsafe(code: Code, message: List<Bool>, start: Int, time: Int) {
+  require 0 <= start <= time - reach(code), time < message.size - reach(code), message[time]
+  require code.ones_sent(message) == code.ones_sent(message[..start])
+  claim not is_safe(code)
+
+  sent_ones_stay_sent(code, message, start, time - reach(code))
+  sent_ones_stay_sent(code, message, time - reach(code), time + reach(code) + 1)
+  sent_ones_stay_sent(code, message, time + reach(code) + 1, message.size)
+  prove hides_one(code, message, time)
 }
