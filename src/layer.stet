@@ -1,4 +1,6 @@
 // The paths that have the same weight, grouped by the node that they've reached.
+part proofs/layer
+
 import ./graph { Node }
 
 // A count has outgrown an Int.
@@ -23,44 +25,100 @@ pub type Layer {
   // otherwise 1 more than the index of a node's latest bundle.
   slots: List<u32> = [],
 }
+  claim if @slots.is_empty() {
+    @bundles.is_empty()
+  } else {
+    is_table_of(@slots, @bundles, @bundles.size)
+  }
 
 pub fn Layer.new() -> Layer { Layer {} }
+
+// The index of the node's latest bundle.
+pub spec fn latest(bundles: [Bundle], node: Node) -> Int? {
+  bundles.find_last_where(each => each.node == node)
+}
+
+// Tests that `after` is `before` with the bundle added, as `Layer.add` describes.
+pub spec fn is_added(before: [Bundle], bundle: Bundle, extended: Int, after: [Bundle]) -> Bool {
+  index = latest(before, bundle.node) else -1
+  if index < max(extended, 0) { return after == before + [bundle] }
+  after.size == before.size
+    and after == before.with_item_at(index, after[index])
+    and after[index].node == bundle.node
+    and after[index].paths == before[index].paths + bundle.paths
+    and after[index].dropped_ones == before[index].dropped_ones + bundle.dropped_ones
+}
 
 // Adds the paths to their node's bundle. The first `extended` bundles have already been extended,
 // so paths that arrive after theirs get a new bundle, to be extended in its turn.
 pub inline fn Layer.add(edit self, bundle: Bundle, extended: Int) {
+  claim if succeeds { is_added(old @bundles, bundle, extended, @bundles) }
+
   if 2 * @bundles.size >= @slots.size { @grow() }
-  slot = @slot_for(bundle.node)
+  spec slots = @slots
+  slot = slot_for(@slots, @bundles, bundle.node)
+  proof slot_has_latest(@slots, @bundles, bundle.node, slot)
   index = Int(@slots[slot]) - 1
   if index >= extended {
     edit existing = @bundles[index]
-    existing.paths = plus(existing.paths, bundle.paths)
+    paths = plus(existing.paths, bundle.paths)
     existing.dropped_ones = plus(existing.dropped_ones, bundle.dropped_ones)
+    existing.paths = paths
+    proof same_nodes_keep_table(@slots, old @bundles, @bundles)
   } else {
+    @slots[slot] = u32.of(@bundles.size + 1) else fail TooManyPaths {}
     @bundles.push(bundle)
-    @slots[slot] = u32.of(@bundles.size) else fail TooManyPaths {}
+    proof {
+      same_nodes_keep_table(slots, old @bundles, @bundles)
+      prove is_slot_for(slots, @bundles, bundle.node, slot)
+      filing_keeps_table(slots, @bundles, @bundles.size - 1, slot, @slots)
+    }
   }
 }
 
 // Returns the index of the node's latest bundle.
 pub inline fn Layer.find(self, node: Node) -> Int? {
+  claim result == latest(@bundles, node)
+
   if @slots.is_empty() { return none }
-  found = @slots[@slot_for(node)]
+  slot = slot_for(@slots, @bundles, node)
+  proof slot_has_latest(@slots, @bundles, node, slot)
+  found = @slots[slot]
   if found == 0 { none } else { Int(found) - 1 }
 }
 
 // Returns the slot that has the node, or else the empty one where it belongs.
-inline fn Layer.slot_for(self, node: Node) -> Int {
-  mask = @slots.size - 1
-  var slot = Int((node *% 0x9e37_79b9_7f4a_7c15) >> mask.leading_zeros())
-  while @slots[slot] != 0 and @bundles[@slots[slot] - 1].node != node { slot = (slot + 1) & mask }
+inline fn slot_for(slots: [u32], bundles: [Bundle], node: Node) -> Int {
+  proved require is_power_of_two(slots.size)
+  claim is_slot_for(slots, bundles, node, result)
+
+  mask = slots.size - 1
+  var slot = home_slot(node, mask)
+  while slots[slot] != 0 and bundles[slots[slot] - 1].node != node {
+    invariant 0 <= slot < slots.size and is_taken_up_to(slots, bundles, node, slot)
+
+    prove (slot + 1) & mask == if slot == mask { 0 } else { slot + 1 }
+    slot = (slot + 1) & mask
+  }
+
   slot
 }
 
+inline fn home_slot(node: Node, mask: Int) -> Int {
+  Int((node *% 0x9e37_79b9_7f4a_7c15) >> mask.leading_zeros())
+}
+
 fn Layer.grow(edit self) {
+  claim @bundles == old @bundles and not @slots.is_empty()
+
   @slots = List.filled(max(first_slot_count, 2 * @slots.size), u32(0))
+  prove is_power_of_two(@slots.size)
   for index in 0..@bundles.size {
-    slot = @slot_for(@bundles[index].node)
+    invariant is_table_of(@slots, @bundles, index)
+
+    spec slots = @slots
+    slot = slot_for(@slots, @bundles, @bundles[index].node)
     @slots[slot] = u32(index + 1)
+    proof filing_keeps_table(slots, @bundles, index, slot, @slots)
   }
 }
