@@ -76,6 +76,17 @@ pub proof fn forward_then_back(graph: Graph, from: Place, bit: Bool) {
   claim graph.bit_into(graph.after(from, bit), graph.drops_one(from, bit)) == bit
 }
 
+pub proof fn zeros_are_silent(graph: Graph, place: Place) {
+  require graph.has(place), place.state == 0
+  claim graph.weight(place, false) == 0 and not graph.drops_one(place, false)
+  claim graph.after(place, false) == Place { state: 0, column: graph.column_after(place.column) }
+  claim graph.before(place, false).state == 0 and not graph.bit_into(place, false)
+  claim graph.weight(graph.before(place, false), false) == 0
+
+  prove window_of(0, false, graph.memory) == 0
+  prove every taps in graph.columns { ones_among(taps, 0) == 0 }
+}
+
 pub spec fn Graph.is_of(self, code: Code) -> Bool {
   @memory == code.window - 1
     and @columns.size == code.period()
