@@ -17,8 +17,15 @@ data Meeting { forward: Link, backward: Link }
 
 pub type Detours { forward: Walk, backward: Walk, first_meeting: Meeting? = none }
 
+pub spec fn Detours.is_ready(self) -> Bool {
+  opaque
+  @forward.is_complete() and @backward.is_complete()
+}
+
 // The graph mustn't be catastrophic, or there would be no end of detours to count.
 pub fn Detours.new(take graph: Graph) -> Detours {
+  claim if succeeds { result.is_ready() }
+
   var backward = Walk(graph.reversed())
   backward.advance()
   Detours { forward: Walk(graph), backward }
@@ -26,6 +33,9 @@ pub fn Detours.new(take graph: Graph) -> Detours {
 
 // Counts the detours of the next weight, starting with 1.
 pub simd fn Detours.next_count(edit self) -> Count {
+  proved require @is_ready()
+  claim if succeeds { @is_ready() }
+
   if @forward.frontier_size() < @backward.frontier_size() {
     @forward.advance()
   } else {
@@ -67,7 +77,12 @@ pub fn Detours.next_cost(self) -> Int { min(@forward.frontier_size(), @backward.
 
 // Skips the weights that have no detours.
 pub fn Detours.next_nonzero_count(edit self) -> Count {
+  proved require @is_ready()
+  claim if succeeds { @is_ready() }
+
   loop {
+    invariant @is_ready()
+
     count = @next_count()
     if count.paths > 0 { return count }
   }

@@ -97,6 +97,8 @@ pub fn measure(code: Code, weights: WeightCount?) -> Verdict {
 
   var heavier = List<Count>()
   while is_worth_counting(1 + heavier.size, weights, detours.next_cost()) {
+    invariant detours.is_ready()
+
     heavier.push(detours.next_count())
   }
 

@@ -1,6 +1,13 @@
 // Follows every path that leaves the all-zero path, lightest first, until it comes back.
-import ./graph { Graph, column_of, pack, state_of }
-import ./layer { Bundle, Layer, Link, plus }
+part proofs/walk
+
+import ./census { Tally, returning }
+import ./graph {
+  Graph, Place, back_then_forward, column_of, forward_then_back, ones_move_on, pack, place_of,
+  state_of,
+}
+import ./layer { Bundle, Layer, Link, is_added, latest, plus }
+import ./silence { is_sound }
 
 pub type Walk {
   pub readonly graph: Graph,
@@ -13,7 +20,23 @@ pub type Walk {
   pub readonly frontier: Int,
 }
 
+// Tests that the layers have the first steps and the extensions of the paths before the frontier,
+// each once, and nothing else. It isn't a claim on the type, since a count that overflows leaves a
+// walk half advanced.
+pub spec fn Walk.is_complete(self) -> Bool {
+  is_in_graph(@graph, @layers)
+    and 0 <= @frontier < @layers.size
+    and is_merged_from(@layers, @frontier)
+    and every query: Query {
+      @surplus(query) == seeded(@graph, query, @graph.columns.size)
+    }
+}
+
 pub fn Walk.new(take graph: Graph) -> Walk {
+  claim if succeeds {
+    result.is_complete() and result.graph == old graph and result.frontier == 0
+  }
+
   period = graph.columns.size
   heaviest_step = graph.columns.map(taps => taps.size).max() else panic("a schedule has a column")
   var walk = Walk { graph, layers: List.filled(heaviest_step + 1, Layer()), frontier: 0 }
@@ -24,32 +47,72 @@ pub fn Walk.new(take graph: Graph) -> Walk {
     parent: Link { weight: 0, index: u32(column) },
   })
 
-  for start in starts { walk.layers[0].add(start, 0) }
-  for index, start in starts { walk.extend(start, index, true) }
+  spec original = walk.graph
+  prove are_starts(walk.graph, starts)
+  for index, start in starts {
+    invariant walk.graph == original and walk.frontier == 0 and walk.layers.size > 0
+    invariant every weight, layer in walk.layers {
+      layer.bundles == if weight == 0 { starts[..index] } else { [] }
+    }
+
+    prove latest(walk.layers[0].bundles, start.node) is none
+    walk.layers[0].add(start, 0)
+  }
+
+  proof starts_are_seeded(walk.graph, walk.layers, starts)
+  for index, start in starts {
+    invariant walk.graph == original and walk.frontier == 0 and walk.layers.size > 0
+    invariant is_in_graph(walk.graph, walk.layers) and is_merged_from(walk.layers, 0)
+    invariant begins_at_rest(walk.layers[0].bundles, starts.size)
+    invariant every query: Query { walk.surplus(query) == seeded(walk.graph, query, index) }
+
+    spec before = walk
+    walk.extend(start, index, true)
+    proof start_is_extended(before, walk, starts, index)
+  }
+
   walk
 }
 
 // Extends the paths at the frontier, and moves it on by 1. For a catastrophic code, that may never
 // end.
 pub simd fn Walk.advance(edit self) {
+  proved require @is_complete()
+  claim if succeeds {
+    @is_complete() and @graph == old @graph and @frontier == old @frontier + 1
+  }
+
   // The layer grows as it's read, since a silent step leads back into it.
   var index = 0
   while index < @layers[@frontier].bundles.size {
+    invariant @graph == old @graph and @frontier == old @frontier
+    invariant @is_complete_up_to(index)
+
+    spec before = self
     bundle = @layers[@frontier].bundles[index]
     if state_of(bundle.node) != 0 {
       @extend(bundle, index, false)
+      spec between = self
       @extend(bundle, index, true)
+      proof bundle_is_extended(before, between, self, bundle, index)
+    } else {
+      proof bundle_is_passed(self, index)
     }
 
     index += 1
   }
 
+  spec finished = self
   @frontier += 1
   @layers.push(Layer())
+  proof frontier_moves(finished, self)
 }
 
 // Adds a message bit to the frontier's bundle at this index.
 inline fn Walk.extend(edit self, bundle: Bundle, index: Int, bit: Bool) {
+  proved require @can_extend(bundle, index)
+  claim if succeeds { @extends(old self, bundle, index, bit) }
+
   edge = @graph.edge(bundle.node, bit)
   longer = Bundle {
     node: edge.to,
@@ -59,6 +122,7 @@ inline fn Walk.extend(edit self, bundle: Bundle, index: Int, bit: Bool) {
   }
 
   @layers[@frontier + edge.weight].add(longer, if edge.weight == 0 { index + 1 } else { 0 })
+  proof adding_extends(old self, self, bundle, index, bit, longer)
 }
 
 // A guide to how much work the next `advance` will be.

@@ -87,6 +87,16 @@ pub proof fn zeros_are_silent(graph: Graph, place: Place) {
   prove every taps in graph.columns { ones_among(taps, 0) == 0 }
 }
 
+pub proof fn ones_move_on(graph: Graph, place: Place, bit: Bool) {
+  require graph.has(place)
+  claim graph.after(place, bit).state.count_ones() + Int(graph.drops_one(place, bit))
+    == place.state.count_ones() + Int(bit)
+
+  window = window_of(place.state, bit, graph.memory)
+  prove window.count_ones() == place.state.count_ones() + Int(bit)
+  prove window.count_ones() == (window >> 1).count_ones() + Int(window & 1 == 1)
+}
+
 pub spec fn Graph.is_of(self, code: Code) -> Bool {
   @memory == code.window - 1
     and @columns.size == code.period()
