@@ -1,5 +1,5 @@
 // The state graph of a code. It's never stored: an edge is worked out from the bits of its window.
-part proofs/graph
+part proofs/graph, proofs/reversal
 
 import ./code { Code, max_window }
 
@@ -65,6 +65,8 @@ pub inline fn Graph.edge(self, from: Node, bit: Bool) -> Edge {
 
 // Returns the graph with time running backward, which is that of the code's mirror image.
 pub fn Graph.reversed(self) -> Graph {
+  claim result.is_reverse_of(self)
+
   columns = @columns.reversed().map(taps => taps.map(tap => mirrored(tap, @memory + 1)))
   prove every taps in columns {
     every tap in taps { u64(tap) >> (@memory + 1) == 0 }
@@ -75,6 +77,8 @@ pub fn Graph.reversed(self) -> Graph {
 
 // Returns the name that the reversed graph has for this node.
 pub inline fn Graph.opposite(self, node: Node) -> Node {
+  claim if @has(place_of(node)) { place_of(result) == @flipped(place_of(node)) }
+
   column = column_of(node)
   pack(mirrored(state_of(node), @memory), if column == 0 { 0 } else { @columns.size - column })
 }

@@ -1,10 +1,13 @@
 // Follows every path that leaves the all-zero path, lightest first, until it comes back.
-part proofs/walk
+part proofs/walk, proofs/halves
 
-import ./census { Tally, returning }
+import ./census {
+  Tally, graph_detours, lingers, longest_silence, no_detour_is_silent, nothing_lingers, returning,
+  returning_by, returning_splits,
+}
 import ./graph {
-  Graph, Place, back_then_forward, column_of, forward_then_back, ones_move_on, pack, place_of,
-  state_of,
+  Graph, Place, back_then_forward, column_of, edge_is_retraced, flipping_twice, zeros_are_silent,
+  forward_then_back, ones_move_on, pack, place_of, state_of,
 }
 import ./layer { Bundle, Layer, Link, is_added, latest, plus }
 import ./silence { is_sound }

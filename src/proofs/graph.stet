@@ -87,13 +87,18 @@ pub proof fn zeros_are_silent(graph: Graph, place: Place) {
   prove every taps in graph.columns { ones_among(taps, 0) == 0 }
 }
 
+proof fn window_adds_bit(state: u32, bit: Bool, memory: Memory) {
+  require state >> memory == 0
+  claim window_of(state, bit, memory).count_ones() == state.count_ones() + Int(bit)
+}
+
 pub proof fn ones_move_on(graph: Graph, place: Place, bit: Bool) {
   require graph.has(place)
   claim graph.after(place, bit).state.count_ones() + Int(graph.drops_one(place, bit))
     == place.state.count_ones() + Int(bit)
 
   window = window_of(place.state, bit, graph.memory)
-  prove window.count_ones() == place.state.count_ones() + Int(bit)
+  window_adds_bit(place.state, bit, graph.memory)
   prove window.count_ones() == (window >> 1).count_ones() + Int(window & 1 == 1)
 }
 
