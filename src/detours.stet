@@ -4,9 +4,16 @@
 // start of a detour and another backward from its end, and each only has to cover half the weight.
 // A detour is cut at the first node where it weighs as much as the forward walk's frontier. That's
 // exactly one place, so it's counted exactly once.
-import ./graph { Graph, state_of }
-import ./layer { Link, plus, times }
-import ./walk { Walk }
+part proofs/detours
+
+import ./census { Tally, graph_detours, has_no_detours }
+import ./graph { Graph, Node, flipping_keeps_ones, flipping_twice, place_of, state_of }
+import ./layer { Bundle, Link, latest, plus, times }
+import ./silence { is_sound }
+import ./walk {
+  Paths, Query, Walk, backward_paths_end_detours, frontier_begins_detours, is_merged, joined,
+  layer_worth, paths_in, total_worth, worth,
+}
 
 // The detours of one weight that start in one period of the schedule. `wrong_bits` adds up the 1s
 // in their messages, which are the bits that a decoder would get wrong by following them.
@@ -17,14 +24,26 @@ data Meeting { forward: Link, backward: Link }
 
 pub type Detours { forward: Walk, backward: Walk, first_meeting: Meeting? = none }
 
+// This holds until a count overflows.
 pub spec fn Detours.is_ready(self) -> Bool {
   opaque
-  @forward.is_complete() and @backward.is_complete()
+  can_meet(@forward, @backward)
+}
+
+pub spec fn Detours.graph(self) -> Graph { @forward.graph }
+pub spec fn Detours.last_weight(self) -> Int { @forward.frontier + @backward.frontier - 1 }
+
+pub spec fn Count.is_of(self, graph: Graph) -> Bool {
+  @paths == graph_detours(graph, graph.columns.size, @weight, :paths)
+    and @wrong_bits == graph_detours(graph, graph.columns.size, @weight, :wrong_bits)
 }
 
 // The graph mustn't be catastrophic, or there would be no end of detours to count.
 pub fn Detours.new(take graph: Graph) -> Detours {
-  claim if succeeds { result.is_ready() }
+  proved require is_sound(graph)
+  claim if succeeds {
+    result.is_ready() and result.graph() == old graph and result.last_weight() == 0
+  }
 
   var backward = Walk(graph.reversed())
   backward.advance()
@@ -34,7 +53,13 @@ pub fn Detours.new(take graph: Graph) -> Detours {
 // Counts the detours of the next weight, starting with 1.
 pub simd fn Detours.next_count(edit self) -> Count {
   proved require @is_ready()
-  claim if succeeds { @is_ready() }
+  claim if succeeds {
+    @is_ready() and @graph() == (old self).graph() and result.is_of(@graph())
+  }
+
+  claim if succeeds {
+    result.weight == @last_weight() == (old self).last_weight() + 1
+  }
 
   if @forward.frontier_size() < @backward.frontier_size() {
     @forward.advance()
@@ -43,11 +68,23 @@ pub simd fn Detours.next_count(edit self) -> Count {
   }
 
   weight = @forward.frontier + @backward.frontier - 1
+  spec join = Join { forward: @forward, backward: @backward, weight }
+  prove join.is_ready()
   var paths = 0, wrong_bits = 0
   for head_weight in @forward.frontier..min(@forward.layers.size, weight + 1) {
+    invariant paths == join.begun(head_weight, :paths)
+    invariant wrong_bits == join.begun(head_weight, :wrong_bits)
+
     heads = @forward.layers[head_weight]
     tail_weight = weight - head_weight
+    prove join.heads(head_weight) == heads.bundles
+    prove join.tails(head_weight) == @backward.layers[tail_weight].bundles
     for tail_index, tail in @backward.layers[tail_weight].bundles {
+      invariant paths == join.so_far(head_weight, tail_index, :paths)
+      invariant wrong_bits == join.so_far(head_weight, tail_index, :wrong_bits)
+
+      proof join.tail_is_met(head_weight, tail_index, tail, @forward.graph.opposite(tail.node))
+
       // An empty tail completes a head that has already come back. Any other tail at the zero
       // state is a whole detour of its own.
       state = state_of(tail.node)
@@ -58,6 +95,8 @@ pub simd fn Detours.next_count(edit self) -> Count {
       // Neither half has dropped the 1s that are still in the state where they meet.
       pairs = times(head.paths, tail.paths)
       dropped = plus(times(head.dropped_ones, tail.paths), times(tail.dropped_ones, head.paths))
+      prove joined_at(heads.bundles, join.forward.graph.opposite(tail.node), tail, tail_weight)
+        == (pairs, dropped + pairs * state.count_ones())
       paths = plus(paths, pairs)
       wrong_bits = plus(wrong_bits, plus(dropped, times(pairs, state.count_ones())))
       if @first_meeting is none {
@@ -67,8 +106,11 @@ pub simd fn Detours.next_count(edit self) -> Count {
         }
       }
     }
+
+    proof join.layer_is_met(head_weight)
   }
 
+  proof join.all_are_met()
   Count { weight, paths, wrong_bits }
 }
 
@@ -78,10 +120,18 @@ pub fn Detours.next_cost(self) -> Int { min(@forward.frontier_size(), @backward.
 // Skips the weights that have no detours.
 pub fn Detours.next_nonzero_count(edit self) -> Count {
   proved require @is_ready()
-  claim if succeeds { @is_ready() }
+  claim if succeeds {
+    @is_ready() and @graph() == (old self).graph() and result.is_of(@graph())
+  }
+
+  claim if succeeds { result.weight == @last_weight() and result.paths > 0 }
+  claim if succeeds {
+    has_no_detours(@graph(), (old self).last_weight() + 1, result.weight)
+  }
 
   loop {
-    invariant @is_ready()
+    invariant @is_ready() and @graph() == (old self).graph()
+    invariant has_no_detours(@graph(), (old self).last_weight() + 1, @last_weight() + 1)
 
     count = @next_count()
     if count.paths > 0 { return count }

@@ -1,4 +1,5 @@
 // Gives the verdict on one code.
+import ./census { graph_counts_are_exact, is_exact }
 import ./code { Code }
 import ./detours { Count, Detours }
 import ./graph { Graph }
@@ -19,6 +20,11 @@ pub type Profile {
   pub readonly example: List<Bool>,
 }
   claim shows_distance(@code, @example, @closest.weight)
+
+  claim every count in [@closest] + @heavier {
+    is_exact(@code, count.weight, count.paths, count.wrong_bits)
+  }
+  claim every index, count in @heavier { count.weight == @closest.weight + 1 + index }
 
   // Only a Profile can be ranked, so a code that fails this can't be recommended.
   claim is_safe(@code)
@@ -88,6 +94,7 @@ pub fn measure(code: Code, weights: WeightCount?) -> Verdict {
   }
 
   proof sound_graph_is_safe(code, graph)
+  spec walked = graph
   var detours = Detours(graph)
   closest = detours.next_nonzero_count()
   example = detours.lightest_message() else panic("a detour has been counted")
@@ -97,9 +104,19 @@ pub fn measure(code: Code, weights: WeightCount?) -> Verdict {
 
   var heavier = List<Count>()
   while is_worth_counting(1 + heavier.size, weights, detours.next_cost()) {
-    invariant detours.is_ready()
+    invariant detours.is_ready() and detours.graph() == walked
+    invariant detours.last_weight() == closest.weight + heavier.size
+    invariant every index, count in heavier {
+      count.is_of(walked) and count.weight == closest.weight + 1 + index
+    }
 
     heavier.push(detours.next_count())
+  }
+
+  prove every count in [closest] + heavier {
+    is_exact(code, count.weight, count.paths, count.wrong_bits)
+  } by {
+    graph_counts_are_exact(code, walked, count.weight)
   }
 
   :sound(Profile { code, closest, heavier, example })

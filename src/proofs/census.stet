@@ -49,6 +49,12 @@ pub spec fn graph_detours(graph: Graph, columns: Int, weight: Int, tally: Tally)
     + returning_by(graph, Place { state: 0, column: columns - 1 }, true, weight, tally)
 }
 
+pub spec fn has_no_detours(graph: Graph, from_weight: Int, to_weight: Int) -> Bool {
+  every weight in from_weight..to_weight {
+    graph_detours(graph, graph.columns.size, weight, :paths) == 0
+  }
+}
+
 // Tests for this many silent steps that don't start from the zero state.
 pub spec fn lingers(graph: Graph, place: Place, steps: Int) -> Bool {
   if steps <= 0 { return true }
