@@ -1,11 +1,20 @@
-// What it means for a count of detours to be exact. Nothing here runs: the counts come from trying
-// every message on the encoder.
+// What it means for a distance and a count of detours to be exact. Nothing here runs, so both are
+// defined by trying every message on the encoder.
 part proofs/census
 
 import ./code { Code, max_window }
 import ./graph { Graph, Place, edge_is_sent, holds_end, place_holds_end, zeros_are_silent }
 import ./silence {
   is_in_silence, is_sound, silence_goes_on, silence_shortens, silent_after, silent_before,
+}
+
+// Tests that every message with a 1 differs from all zeros in at least this many sent bits, once it
+// has cleared the window.
+pub spec fn none_is_closer(code: Code, distance: Int) -> Bool {
+  opaque
+  every message: List<Bool> {
+    if message.has(true) and is_forgotten(code, message) { code.ones_sent(message) >= distance }
+  }
 }
 
 // What to add up: 1 for each detour, or the 1s in its message.

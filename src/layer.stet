@@ -105,6 +105,9 @@ inline fn slot_for(slots: [u32], bundles: [Bundle], node: Node) -> Int {
 }
 
 inline fn home_slot(node: Node, mask: Int) -> Int {
+  require mask > 0
+  claim never panics
+
   Int((node *% 0x9e37_79b9_7f4a_7c15) >> mask.leading_zeros())
 }
 

@@ -1,5 +1,7 @@
 // Gives the verdict on one code.
-import ./census { graph_counts_are_exact, is_exact }
+import ./census {
+  graph_counts_are_exact, is_exact, is_forgotten, lightest_detour_is_closest, none_is_closer,
+}
 import ./code { Code }
 import ./detours { Count, Detours }
 import ./graph { Graph }
@@ -20,6 +22,7 @@ pub type Profile {
   pub readonly example: List<Bool>,
 }
   claim shows_distance(@code, @example, @closest.weight)
+  claim none_is_closer(@code, @closest.weight)
 
   claim every count in [@closest] + @heavier {
     is_exact(@code, count.weight, count.paths, count.wrong_bits)
@@ -32,6 +35,9 @@ pub type Profile {
 // Tests that the message differs from all zeros in exactly `distance` sent bits. It has to leave
 // the window clear, or more differences could follow.
 pub fn shows_distance(code: Code, message: [Bool], distance: Int) -> Bool {
+  claim result
+    == (message.has(true) and is_forgotten(code, message) and code.ones_sent(message) == distance)
+
   some(last_one) = message.find_last_where(bit => bit) else return false
   message.size - last_one >= code.window and code.encode(message).count(bit => bit) == distance
 }
@@ -97,6 +103,7 @@ pub fn measure(code: Code, weights: WeightCount?) -> Verdict {
   spec walked = graph
   var detours = Detours(graph)
   closest = detours.next_nonzero_count()
+  proof lightest_detour_is_closest(code, walked, closest.weight)
   example = detours.lightest_message() else panic("a detour has been counted")
   if not shows_distance(code, example, closest.weight) {
     panic("the encoder disagrees with the state graph")

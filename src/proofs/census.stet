@@ -334,3 +334,48 @@ pub proof fn graph_counts_are_exact(code: Code, graph: Graph, weight: Int) {
     detours_agree(code, graph, graph.columns.size, weight, limit.count, :wrong_bits)
   }
 }
+
+proof fn detour_is_counted(graph: Graph, columns: Int, start: Place, weight: Int) {
+  require start.state == 0, 0 <= start.column < columns
+  claim graph_detours(graph, columns, weight, :paths)
+    >= returning_by(graph, start, true, weight, :paths)
+
+  if start.column < columns - 1 { detour_is_counted(graph, columns - 1, start, weight) }
+}
+
+// However a message with a 1 goes on to clear the window, it has a whole detour in it.
+proof fn message_has_detour(code: Code, graph: Graph, distance: Int, message: [Bool], rest: Int) {
+  require graph.is_of(code), is_sound(graph), has_no_detours(graph, 1, distance)
+  require message.has(true), returning(graph, graph.place_after(message), rest, :paths) > 0
+  claim code.ones_sent(message) + rest >= distance
+  decreases message.size
+
+  earlier = message[..message.size - 1]
+  bit = message[message.size - 1]
+  place = graph.place_after(earlier)
+  weight = rest + graph.weight(place, bit)
+  prove earlier + [bit] == message
+  edge_is_sent(code, graph, earlier, bit)
+  if place.state != 0 {
+    forgotten_is_at_rest(code, graph, earlier)
+    returning_splits(graph, place, weight, :paths)
+    message_has_detour(code, graph, distance, earlier, weight)
+  } else if bit {
+    no_detour_is_silent(graph, place, :paths)
+    detour_is_counted(graph, graph.columns.size, place, weight)
+  } else {
+    message_has_detour(code, graph, distance, earlier, 0)
+  }
+}
+
+pub proof fn lightest_detour_is_closest(code: Code, graph: Graph, distance: Int) {
+  require graph.is_of(code), is_sound(graph), has_no_detours(graph, 1, distance)
+  claim none_is_closer(code, distance)
+
+  prove every message: List<Bool> {
+    if message.has(true) and is_forgotten(code, message) { code.ones_sent(message) >= distance }
+  } by {
+    forgotten_is_at_rest(code, graph, message)
+    message_has_detour(code, graph, distance, message, 0)
+  }
+}
