@@ -85,9 +85,36 @@ pub fn Code.period(self) -> Int { @schedule[0].size }
 
 // Returns the rate in lowest terms.
 pub fn Code.rate(self) -> Rate {
+  claim result.message >= 1
+  claim result.sent * @period()
+    == result.message * @schedule.sum(row => row.count(is_sent => is_sent))
+  claim every factor: Int {
+    factor <= 1 or result.message % factor != 0 or result.sent % factor != 0
+  }
+
   sent = @schedule.sum(row => row.count(is_sent => is_sent))
   common = sent.gcd(@period())
+  prove every factor: Int {
+    factor <= 1 or (@period() / common) % factor != 0 or (sent / common) % factor != 0
+  } by {
+    gcd_leaves_no_factor(sent, @period(), factor)
+  }
+
   Rate { message: @period() / common, sent: sent / common }
+}
+
+proof fn gcd_leaves_no_factor(a: Int, b: Int, factor: Int) {
+  require 0 <= a <= Int.max_value(), 1 <= b <= Int.max_value()
+  claim factor <= 1 or (b / a.gcd(b)) % factor != 0 or (a / a.gcd(b)) % factor != 0
+
+  common = a.gcd(b)
+  if factor > 1 and (b / common) % factor == 0 and (a / common) % factor == 0 {
+    larger = common * factor
+    prove a == larger * (a / common / factor) and b == larger * (b / common / factor)
+    prove common < larger <= b
+    prove a % larger == 0 and b % larger == 0
+    prove common % larger == 0
+  }
 }
 
 // The number of states that a Viterbi decoder has to track.

@@ -21,7 +21,7 @@ pub type Profile {
   pub readonly heavier: List<Count>,
   pub readonly example: List<Bool>,
 }
-  claim shows_distance(@code, @example, @closest.weight)
+  claim is_at_distance(@code, @example, @closest.weight)
   claim none_is_closer(@code, @closest.weight)
 
   claim every count in [@closest] + @heavier {
@@ -35,11 +35,14 @@ pub type Profile {
 // Tests that the message differs from all zeros in exactly `distance` sent bits. It has to leave
 // the window clear, or more differences could follow.
 pub fn shows_distance(code: Code, message: [Bool], distance: Int) -> Bool {
-  claim result
-    == (message.has(true) and is_forgotten(code, message) and code.ones_sent(message) == distance)
+  claim result == is_at_distance(code, message, distance)
 
   some(last_one) = message.find_last_where(bit => bit) else return false
   message.size - last_one >= code.window and code.encode(message).count(bit => bit) == distance
+}
+
+spec fn is_at_distance(code: Code, message: [Bool], distance: Int) -> Bool {
+  message.has(true) and is_forgotten(code, message) and code.ones_sent(message) == distance
 }
 
 // Tests that the example has a 1 deeper in its silence than a safe code allows. A shorter silence

@@ -1,13 +1,20 @@
 // Ranks codes against the others of their rate.
 import parallel
 import ./code { Code, Rate }
-import ./measure { Profile, WeightCount, measure }
+import ./measure { Profile, WeightCount, measure, stays_silent }
 import ./runaway { Runaway }
 import ./score { Score, is_an_order, is_in_line }
+import ./silence { is_safe }
 
 pub data Candidate { name: Text, code: Code }
 pub data Contender { name: Text, profile: Profile }
 pub data Reject { name: Text, code: Code, example: Runaway }
+
+pub spec fn Contender.candidate(self) -> Candidate {
+  Candidate { name: @name, code: @profile.code }
+}
+
+pub spec fn Reject.candidate(self) -> Candidate { Candidate { name: @name, code: @code } }
 
 pub fn Contender.score(self) -> Score { Score(@profile.code, @profile.closest) }
 
@@ -20,10 +27,26 @@ pub type Standings {
   pub readonly rejected: List<Reject>,
 }
   claim is_in_order(@ranked)
+  claim every each in @rejected {
+    not is_safe(each.code) and stays_silent(each.code, each.example)
+  }
+
+// The candidates that are ranked, and then those that are rejected.
+pub spec fn Standings.entries(self) -> [Candidate] {
+  @ranked.map(each => each.candidate()) + @rejected.map(each => each.candidate())
+}
+
+// Tests that it has just the candidates of its rate, each as often as it was given.
+pub spec fn Standings.is_of(self, candidates: [Candidate]) -> Bool {
+  is_permutation(@entries(), candidates.filter(each => each.code.rate() == @rate))
+}
 
 spec fn is_in_order(ranked: [Contender]) -> Bool {
   every i in 0..ranked.size {
-    every j in 0..i { protects_as_well(ranked[j].profile, ranked[i].profile) }
+    every j in 0..i {
+      protects_as_well(ranked[j].profile, ranked[i].profile)
+        and not ranked[i].score().is_ahead_of(ranked[j].score())
+    }
   }
 }
 
@@ -34,16 +57,59 @@ spec fn protects_as_well(a: Profile, b: Profile) -> Bool {
       and a.closest.paths * b.code.period() <= b.closest.paths * a.code.period())
 }
 
+// Tests that each rate among the candidates has one Standings, which has all of its candidates.
+pub spec fn is_ranking_of(all: [Standings], candidates: [Candidate]) -> Bool {
+  (every standings in all { standings.is_of(candidates) })
+    and (every each in candidates {
+      any standings in all { standings.rate == each.code.rate() }
+    })
+    and every i in 0..all.size {
+      every j in 0..i { all[j].rate != all[i].rate }
+    }
+}
+
 // Returns the standings for each rate, in the order that the rates first appear.
 pub fn rank(candidates: [Candidate], weights: WeightCount?) -> List<Standings> {
+  claim if succeeds { is_ranking_of(result, candidates) }
+
   candidates
     .group_by(each => each.code.rate())
     .map((rate, group) => Standings(rate, group, weights))
 }
 
+// A safe candidate is never left out or rejected, and the first of its rate protects as well.
+pub proof fn safe_candidate_is_ranked(all: [Standings], candidates: [Candidate], safe: Candidate) {
+  require is_ranking_of(all, candidates), candidates.has(safe), is_safe(safe.code)
+  require every each in candidates { each.code.rate() returns _ }
+  claim any standings in all {
+    standings.rate == safe.code.rate() and any each in standings.ranked {
+      each.candidate() == safe and protects_as_well(standings.ranked[0].profile, each.profile)
+    }
+  }
+
+  if all.first_where(each => each.rate == safe.code.rate()) is some(standings) {
+    prove candidates.filter(each => each.code.rate() == standings.rate).has(safe)
+    prove standings.entries().has(safe)
+    prove any each in standings.ranked { each.candidate() == safe }
+  }
+}
+
 fn Standings.new(rate: Rate, candidates: [Candidate], weights: WeightCount?) -> Standings {
+  claim if succeeds {
+    result.rate == rate and is_permutation(result.entries(), candidates)
+  }
+
   var contenders = List<Contender>(), rejected = List<Reject>()
   for index, verdict in take parallel.map(candidates, each => measure(each.code, weights)) {
+    invariant every each in rejected {
+      not is_safe(each.code) and stays_silent(each.code, each.example)
+    }
+
+    invariant is_permutation(
+      contenders.map(each => each.candidate()) + rejected.map(each => each.candidate()),
+      candidates[..index],
+    )
+
     Candidate { name, code } = candidates[index]
     match take verdict {
       :sound(profile) => contenders.push(Contender { name, profile })
@@ -78,6 +144,10 @@ proof fn scores_can_be_sorted(contenders: [Contender]) {
 
 // Tests whether this is the code to choose if the decoder can be no larger than its own.
 pub fn Standings.is_best_for_its_size(self, place: Int) -> Bool {
+  claim result == every better in @ranked[..place] {
+    better.profile.code.states() > @ranked[place].profile.code.states()
+  }
+
   states = @ranked[place].profile.code.states()
 
   // Looking backward stops at the last code of this size, so a long table doesn't take square time.
