@@ -111,6 +111,18 @@ fn families(options: SearchOptions) -> List<Family> {
 }
 
 fn compare(all: [Candidate], weights: WeightCount?) -> Outcome {
+  claim if succeeds {
+    any ranking.rank(given) returned standings {
+      given == all and result.output == report.text(standings)
+    }
+  }
+
+  claim if succeeds {
+    any ranking.rank(_) returned standings {
+      (result.exit_code == 0) == standings.any(each => each.ranked.size > 0)
+    }
+  }
+
   standings = ranking.rank(all, weights)
   is_any_sound = standings.any(each => not each.ranked.is_empty())
   Outcome { output: report.text(standings), exit_code: if is_any_sound { 0 } else { 1 } }

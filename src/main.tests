@@ -1,5 +1,7 @@
 // These tests run the real main on a simulated machine.
+import random
 import server/scenarios { CommandResult, run_command, write_file }
+import ./model
 
 fn with_tool(scene: fn()) {
   scenarios.run(main, autostart: false, files: [("codes", "# Ours\r\n\r\nsmall = 7,5\r\n")], scene)
@@ -77,6 +79,53 @@ test "with only catastrophic codes, nothing is recommended and the exit code is 
     expect outcome.exit_code == 1
     expect outcome.stdout.starts_with("Rate 1/2: no code can be recommended\n")
     expect outcome.stdout.count("recommended") == 1
+  })
+}
+
+// Returns the model's distance for a code that isn't catastrophic, and its number of closest paths.
+fn closest_by_model(code: Code) -> (Int, Int) {
+  totals = model.detours_by_weight(code, code.taps.size * code.window)
+  distance = totals.find_where(total => total.0 > 0) else panic("a lone 1 is a detour")
+  (distance, totals[distance].0)
+}
+
+// Returns the text after a label in the lines that follow the case's title.
+fn case_line(printed: Str, name: Str, label: Str) -> Text {
+  case = printed.cut_text("\n{name} (").1 else panic("{name} has no case")
+  (case.cut_text("  {label}   ").1 else panic("{name} has no {label}")).cut('\n').0
+    .trim_suffix("...")
+}
+
+test "the printed advice and examples agree with the model" (seed: u32) with scenarios {
+  var rng = random.new(seed)
+  codes = List.filled_by(8, _ => model.random_code(edit rng, 3))
+  lines = List.filled_by(codes.size, index => "c{index}={codes[index].notation()}")
+  with_tool(() => {
+    outcome = run_command("rank -w 1 -f -", input: lines.join("\n"))
+    expect outcome.exit_code == if codes.all(code => model.is_catastrophic(code)) { 1 } else { 0 }
+    for index, code in codes {
+      input = parse_bits(case_line(outcome.stdout, "c{index}", "input")) else panic("it's bits")
+      sends = case_line(outcome.stdout, "c{index}", "sends")
+      expect sends == bits_text(code.encode(input))
+      title = "\nc{index} ({code.notation()}): "
+      if model.is_catastrophic(code) {
+        expect outcome.stdout.contains(
+          "{title}catastrophic, since endless 1s in the input can change just {sends.count("1")} sent"
+        )
+        expect not outcome.stdout.contains("use c{index}\n")
+        continue
+      }
+
+      (distance, paths) = closest_by_model(code)
+      expect outcome.stdout.contains("{title}distance {distance}") and sends.count("1") == distance
+
+      advice =
+        outcome.stdout.cut_text("Rate {code.rate()}: use c").1 else panic("there's no advice")
+      advised = codes[advice.cut('\n').0.to_int() else panic("a name ends with its index")]
+      (best_distance, best_paths) = closest_by_model(advised)
+      expect advised.rate() == code.rate()
+      expect (-best_distance, best_paths * code.period()) <= (-distance, paths * advised.period())
+    }
   })
 }
 

@@ -4,14 +4,30 @@ import ./code { Code, bits_text }
 import ./ranking { Contender, Reject, Standings }
 
 pub fn text(all_standings: [Standings]) -> Text {
-  var sections = List<Text>()
-  for standings in all_standings {
-    sections.push(summary(standings))
-    sections.append(standings.ranked.map(each => weakest_case(each)))
-    sections.append(standings.rejected.map(each => runaway_case(each)))
-  }
+  // This carries the claims on `sections` through to what's printed.
+  claim result == all_standings.flat_map(standings => sections(standings)).join("\n")
 
-  sections.join("\n")
+  all_standings.flat_map(standings => sections(standings)).join("\n")
+}
+
+fn sections(standings: Standings) -> List<Text> {
+  claim result.size == 1 + standings.ranked.size + standings.rejected.size
+  claim gives_advice(result[0], standings)
+  claim every place, each in standings.ranked { result[1 + place] == weakest_case(each) }
+
+  var all: List<Text> = [summary(standings)]
+  all.append(standings.ranked.map(each => weakest_case(each)))
+  all.append(standings.rejected.map(each => runaway_case(each)))
+  all
+}
+
+// Tests that the text's first line recommends the code that's ranked first, if there is one.
+spec fn gives_advice(section: [u8], standings: Standings) -> Bool {
+  if standings.ranked.first() is some(best) {
+    "Rate {standings.rate}: use {best.name}\n".bytes.is_prefix_of(section)
+  } else {
+    "Rate {standings.rate}: no code can be recommended\n".bytes.is_prefix_of(section)
+  }
 }
 
 const headings: List<Text> = [
@@ -21,6 +37,8 @@ const headings: List<Text> = [
 const alignments: List<Align> = [:right, :left, :right, :right, :right, :right, :right]
 
 fn summary(standings: Standings) -> Text {
+  claim gives_advice(result, standings)
+
   var rows: List<List<Text>> = [headings]
   for place in 0..standings.ranked.size { rows.push(ranked_row(standings, place)) }
   for each in standings.rejected {
@@ -46,6 +64,10 @@ fn summary(standings: Standings) -> Text {
 }
 
 fn ranked_row(standings: Standings, place: Int) -> List<Text> {
+  claim result.size >= 7 and result[1] == standings.ranked[place].name
+  claim result[3] == "{standings.ranked[place].profile.closest.weight}"
+  claim (result.size > 7 and result[7] == "recommended") == (place == 0)
+
   contender = standings.ranked[place]
   score = contender.score()
 
@@ -73,6 +95,13 @@ fn ranked_row(standings: Standings, place: Int) -> List<Text> {
 fn per_bit(count: Int, period: Int) -> Text { (F64(count) / F64(period)).to_fixed(2) }
 
 fn weakest_case(contender: Contender) -> Text {
+  claim "{title(contender.name, contender.profile.code)}: distance {contender.profile.closest.weight}".bytes.is_prefix_of(
+    result
+  )
+  claim result.ends_with(
+    "  input   {bits_text(contender.profile.example)}\n  sends   {bits_text(contender.profile.code.encode(contender.profile.example))}\n"
+  )
+
   profile = contender.profile
   spectrum = profile.spectrum()
   counts: List<List<Text>> = [
