@@ -1,3 +1,6 @@
+import random
+import ./model
+
 fn encoded(notation: Str, message: Str) -> Text {
   bits_text(Code.parse(notation).encode(parse_bits(message) else panic("the message isn't bits")))
 }
@@ -15,6 +18,19 @@ test "a lone 1 spells out the taps, top bit first" {
 test "a schedule omits the bits under its 0s, and repeats" {
   expect encoded("7,5/110,101", "101100") == "11100101"
   expect encoded("7,5/01,01", "101100") == "100111"
+}
+
+// The proofs compare a message with all zeros. This is why that stands for any two messages.
+test "two messages differ in the bits that their difference sends" (
+  seed: u32,
+  pairs: List<(Bool, Bool)>,
+) {
+  var rng = random.new(seed)
+  code = model.random_code(edit rng, max_window)
+  first = code.encode(pairs.map(pair => pair.0))
+  second = code.encode(pairs.map(pair => pair.1))
+  expect code.encode(pairs.map(pair => pair.0 != pair.1))
+    == List.filled_by(first.size, at => first[at] != second[at])
 }
 
 test "padding on the right isn't part of the window" {

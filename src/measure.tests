@@ -85,6 +85,33 @@ test "it agrees with the model at every weight" (seed: u32) {
   }
 }
 
+test "it agrees with the model on longer windows and schedules" (seed: u32) {
+  var rng = random.new(seed)
+  code = model.random_thin_code(edit rng, 7 + rng.below(2))
+  :sound(profile) = measure(code, 1) else {
+    expect model.is_catastrophic(code)
+    return
+  }
+
+  expect not model.is_catastrophic(code)
+  Count { weight, paths, wrong_bits } = profile.closest
+  expect List.filled(weight, (0, 0)) + [(paths, wrong_bits)]
+    == model.detours_by_weight(code, weight)
+}
+
+// The counts are proved, but finding the example isn't, and `measure` panics on a wrong one.
+test "a longer code has an example that the encoder confirms" (seed: u32) {
+  var rng = random.new(seed)
+  for _ in 0..4 {
+    code = model.random_thin_code(edit rng, 1 + rng.below(20))
+    match measure(code, 1) {
+      :sound(profile) =>
+        expect code.encode(profile.example).count(bit => bit) == profile.closest.weight
+      :catastrophic(example) => expect example.silent.size == silent_bits_shown(code)
+    }
+  }
+}
+
 // This asks the encoder alone, with no notion of a state or a detour.
 test "no short message is closer than the distance" (seed: u32) {
   var rng = random.new(seed)

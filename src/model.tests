@@ -89,3 +89,20 @@ pub fn random_code(edit rng: random.Rng, longest_window: Int) -> Code {
   schedule[0][rng.below(period)] = true
   Code(taps, schedule) catch e { panic("{e.message}") }
 }
+
+// Returns a code with just this window, two or three outputs and up to 16 columns. Its rate is near
+// 1, where a schedule is likeliest to make it catastrophic.
+pub fn random_thin_code(edit rng: random.Rng, window: Int) -> Code {
+  period = 1 + rng.below(16)
+  var taps = List.filled_by(2 + rng.below(2), _ => u32(1 + rng.below((1 << window) - 1)))
+  taps[0] |= 1
+  taps[1] |= u32(1 << (window - 1))
+  var places = List.filled_by(taps.size * period, place => place)
+  rng.shuffle(edit places)
+  sent = places.first_items(period + rng.below(4))
+  schedule = List.filled_by(taps.size, row => {
+    List.filled_by(period, column => sent.has(row * period + column))
+  })
+
+  Code(taps, schedule) catch e { panic("{e.message}") }
+}

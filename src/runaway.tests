@@ -1,6 +1,7 @@
 import random
 import ./code { Code, bits_text }
 import ./model
+import ./silence { reach }
 
 fn is_catastrophic(notation: Str) -> Bool { find(Graph(Code.parse(notation)), 0) is not none }
 
@@ -54,5 +55,43 @@ test "with no schedule, a code is catastrophic just when its taps share a factor
     a = u32(rng.below(1 << window) | 1)
     b = u32(rng.below(1 << window) | (1 << (window - 1)))
     expect is_catastrophic("{a.to_radix(8)},{b.to_radix(8)}") == (common_factor(a, b) != 1)
+  }
+}
+
+// The model can't reach these windows. It's proved that a code which passes is safe, so the encoder
+// only has to confirm the rest.
+test "with a schedule and any window, an example stays silent and its 1s keep coming" (seed: u32) {
+  var rng = random.new(seed), rejected = 0
+  for window in 1..=max_window {
+    for _ in 0..3 {
+      code = model.random_thin_code(edit rng, window)
+      example = find(Graph(code), 3 * reach(code)) else continue
+      rejected += 1
+      lead_in_size = code.encode(example.lead_in).size
+      expect not code.encode(example.lead_in + example.silent)[lead_in_size..].has(true)
+      gap = code.window + code.period()
+      expect example.silent.chunks(gap).all(bits => bits.size < gap or bits.has(true))
+    }
+  }
+
+  expect 0 < rejected < 3 * max_window
+}
+
+test "a factor that the taps share is catastrophic under any schedule" (seed: u32) {
+  var rng = random.new(seed)
+  for window in 2..=max_window {
+    degree = 1 + rng.below(window - 1)
+    factor = rng.below(1 << degree) | (1 << degree) | 1
+    base = model.random_thin_code(edit rng, window - degree)
+    taps = base.taps.map(tap => {
+      var product: u32 = 0
+      for bit in 0..=degree {
+        if (factor >> bit) & 1 == 1 { product ^= tap << bit }
+      }
+
+      product
+    })
+
+    expect find(Graph(Code(taps, base.schedule)), 0) is not none
   }
 }
