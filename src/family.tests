@@ -1,3 +1,6 @@
+import random
+import ./code { bits_text }
+
 fn members(take taps: Taps, rate: Str) -> List<Text> {
   family = Family(taps, parse_rate(rate))
   var found = List<Text>()
@@ -37,4 +40,70 @@ test "an impossible family is refused" {
   expect members(:any_of(each(0, -1), 3), "1/1") fails :too_few_outputs
   expect members(:given([5, 7]), "33/34") fails :too_large
   expect members(:any_of(Int.max_value(), 3), "2/3") fails :too_large
+}
+
+// Each output's taps and schedule as text, in sorted order, so that their own order doesn't matter.
+fn spelling(code: Code, turn: Int, is_mirrored: Bool) -> List<Text> {
+  outputs = List.filled_by(code.taps.size, output => {
+    row = code.schedule[output]
+    taps = code.taps[output].to_radix(2, code.window).bytes.map(digit => digit == '1')
+    turned = row[turn..] + row[..turn]
+    bits_text(if is_mirrored { taps.reversed() + turned.reversed() } else { taps + turned })
+  })
+
+  outputs.sorted()
+}
+
+// Returns a random code that fills the window and sends just this many bits.
+fn any_member(edit rng: random.Rng, outputs: Int, window: Int, rate: Rate) -> Code {
+  var taps = List.filled_by(outputs, _ => u32(1 + rng.below((1 << window) - 1)))
+  taps[rng.below(outputs)] |= 1
+  taps[rng.below(outputs)] |= u32(1 << (window - 1))
+  var places = List.filled_by(outputs * rate.message, place => place < rate.sent)
+  rng.shuffle(edit places)
+  Code(taps, places.chunks(rate.message).map(row => copy row)) catch e { panic("{e.message}") }
+}
+
+test "any code in a family is listed, or is a listed one reordered, rotated or mirrored" {
+  (outputs, window, rate) = each(
+    (2, 7, "1/2"),
+    (2, 6, "2/3"),
+    (2, 5, "3/4"),
+    (2, 4, "4/6"),
+    (2, 3, "6/7"),
+    (3, 5, "1/3"),
+    (3, 3, "3/7"),
+    (4, 3, "2/7"),
+  )
+
+  family = Family(:any_of(outputs, window), parse_rate(rate))
+  listed = Set.of(members(family.taps, rate).map(member => spelling(Code.parse(member), 0, false)))
+  var rng = random.new(1)
+  for _ in 0..1000 {
+    code = any_member(edit rng, outputs, window, family.rate)
+    turns = List.filled_by(code.period(), turn => turn)
+    expect turns.any(turn => {
+      listed.has(spelling(code, turn, false)) or listed.has(spelling(code, turn, true))
+    })
+  }
+}
+
+test "every schedule for given taps is a rotation of just one that's listed" {
+  (outputs, rate) = each((2, "6/7"), (2, "6/8"), (2, "7/8"), (3, "4/6"), (5, "3/12"))
+  family =
+    Family(:given([1, 2, 3, 5, 7].map(tap => u32(tap)).first_items(outputs)), parse_rate(rate))
+  var rotations = List<List<Text>>()
+  for member in members(family.taps, rate) {
+    code = Code.parse(member)
+    rotations.extend(
+      Set.of(List.filled_by(code.period(), turn => spelling(code, turn, false))).keys()
+    )
+  }
+
+  var all = 0
+  for bits in 0..1 << (outputs * family.rate.message) {
+    if bits.count_ones() == family.rate.sent { all += 1 }
+  }
+
+  expect rotations.size == all and Set.of(rotations).size == all
 }

@@ -1,5 +1,6 @@
 import random
 import ./code { Rate }
+import ./measure { measure }
 
 fn closest(weight: Int, paths: Int) -> Count { Count { weight, paths, wrong_bits: paths } }
 
@@ -35,4 +36,23 @@ test "a tie rules a code out only if it has more closest paths" {
   screen.learn([true, true, false, false], 3)
   expect screen.rules_out([7, 4], closest(4, 1))
   expect not screen.rules_out([7, 4], closest(4, 2))
+}
+
+// The code being screened has just the champion's count, which is the nearest that it can come to
+// being ruled out. The probes come from itself and its neighbors, as they do in a search.
+test "a code that matches the champion is never ruled out" (seed: u32) {
+  var rng = random.new(seed)
+  window = 1 + rng.below(10)
+  period = 1 + rng.below(6)
+  family = Family(:any_of(2, window), Rate { message: period, sent: period + 1 })
+  var screen = Screen(family)
+  for _ in 0..12 {
+    taps = List.filled_by(2, _ => u32(rng.below(1 << window) | (1 << (window - 1)) | 1))
+    var schedule: u64 = 0
+    while schedule.count_ones() <= period { schedule |= u64(1) << rng.below(2 * period) }
+    :sound(profile) = measure(family.code(taps, schedule), 1) else continue
+    screen.use_schedule(schedule)
+    screen.learn(profile.example, window)
+    expect not screen.rules_out(taps, profile.closest)
+  }
 }

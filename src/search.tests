@@ -1,6 +1,8 @@
+import random
 import ./code { Rate }
 import ./family { Taps, parse_rate }
 import ./measure { measure }
+import ./model
 
 fn best_score(take taps: Taps, rate: Str) -> Score? {
   best(Family(taps, parse_rate(rate))).map(champion => champion.score)
@@ -60,6 +62,40 @@ test "the search misses no better schedule" {
   taps = Code.parse(each("171,133", "5,7", "6,5", "13,15,17")).taps
   rate = each("1/2", "2/3", "3/4", "3/5")
   expect best_score(:given(taps), rate) == best_by_brute_force([taps], parse_rate(rate))
+}
+
+fn score_of(code: Code) -> Score? {
+  :sound(profile) = measure(code, 1) else return none
+  Score(code, profile.closest)
+}
+
+// The family leaves codes out on these grounds.
+test "reordering, rotating or mirroring a code doesn't change its score" (seed: u32) {
+  var rng = random.new(seed)
+  code = model.random_thin_code(edit rng, 1 + rng.below(14))
+  var order = List.filled_by(code.taps.size, output => output)
+  rng.shuffle(edit order)
+  turn = rng.below(code.period())
+  score = score_of(code)
+  expect score_of(Code(order.map(at => code.taps[at]), order.map(at => code.schedule[at]))) == score
+  expect score_of(Code(code.taps, code.schedule.map(row => row[turn..] + row[..turn]))) == score
+  mirrored = code.taps.map(tap => tap.reverse_bits() >> (32 - code.window))
+  expect score_of(Code(mirrored, code.schedule.map(row => row.reversed()))) == score
+}
+
+test "the workers and their screens pick the first of the best codes that are listed" {
+  (outputs, window, rate) =
+    each((2, 6, "1/2"), (2, 5, "2/3"), (2, 3, "4/5"), (2, 3, "4/6"), (3, 4, "1/3"), (3, 2, "3/7"))
+  family = Family(:any_of(outputs, window), parse_rate(rate))
+  var first: Champion? = none
+  family.each_run(run => family.each_member(run, taps => {
+    code = family.code(taps, run.schedule)
+    score = score_of(code) else return
+    if first is some(held) and not score.beats(held.score) { return }
+    first = Champion { code, score }
+  }))
+
+  expect first is not none and best(family) == first
 }
 
 test "the best distances are the published ones" {
