@@ -110,10 +110,7 @@ proof fn gcd_leaves_no_factor(a: Int, b: Int, factor: Int) {
   common = a.gcd(b)
   if factor > 1 and (b / common) % factor == 0 and (a / common) % factor == 0 {
     larger = common * factor
-    prove a == larger * (a / common / factor) and b == larger * (b / common / factor)
-    prove common < larger <= b
     prove a % larger == 0 and b % larger == 0
-    prove common % larger == 0
   }
 }
 
@@ -130,7 +127,6 @@ pub fn Code.encode(self, message: [Bool]) -> List<Bool> {
     invariant sent.count(bit => bit) == @ones_sent(message[..time])
 
     spec so_far = message[..time + 1]
-    prove so_far[..time] == message[..time]
     for output, tap in @taps {
       invariant sent.count(bit => bit) == @ones_sent(message[..time]) + @last_ones(so_far, output)
 

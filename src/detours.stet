@@ -130,7 +130,6 @@ pub fn Detours.next_nonzero_count(edit self) -> Count {
   }
 
   loop {
-    invariant @is_ready() and @graph() == (old self).graph()
     invariant has_no_detours(@graph(), (old self).last_weight() + 1, @last_weight() + 1)
 
     count = @next_count()

@@ -33,13 +33,7 @@ pub fn Graph.new(code: Code) -> Graph {
 
   var columns = List.filled(code.period(), List<u32>())
   for output, row in code.schedule {
-    invariant columns.size == code.period()
-    invariant every at, taps in columns { taps == sent_taps(code, at, output) }
-
     for column, is_sent in row {
-      invariant columns.size == code.period()
-      invariant every at, taps in columns { taps == sent_taps(code, at, output + Int(at < column)) }
-
       if is_sent { columns[column].push(code.taps[output]) }
     }
   }
@@ -68,9 +62,6 @@ pub fn Graph.reversed(self) -> Graph {
   claim result.is_reverse_of(self)
 
   columns = @columns.reversed().map(taps => taps.map(tap => mirrored(tap, @memory + 1)))
-  prove every taps in columns {
-    every tap in taps { u64(tap) >> (@memory + 1) == 0 }
-  }
 
   Graph { memory: @memory, columns }
 }

@@ -70,7 +70,6 @@ pub inline fn Layer.add(edit self, bundle: Bundle, extended: Int) {
     @bundles.push(bundle)
     proof {
       same_nodes_keep_table(slots, old @bundles, @bundles)
-      prove is_slot_for(slots, @bundles, bundle.node, slot)
       filing_keeps_table(slots, @bundles, @bundles.size - 1, slot, @slots)
     }
   }
@@ -95,6 +94,7 @@ inline fn slot_for(slots: [u32], bundles: [Bundle], node: Node) -> Int {
   mask = slots.size - 1
   var slot = home_slot(node, mask)
   while slots[slot] != 0 and bundles[slots[slot] - 1].node != node {
+    // Other nodes have every slot so far, so this one can't be among them.
     invariant 0 <= slot < slots.size and is_taken_up_to(slots, bundles, node, slot)
 
     prove (slot + 1) & mask == if slot == mask { 0 } else { slot + 1 }
@@ -119,9 +119,7 @@ fn Layer.grow(edit self) {
   for index in 0..@bundles.size {
     invariant is_table_of(@slots, @bundles, index)
 
-    spec slots = @slots
     slot = slot_for(@slots, @bundles, @bundles[index].node)
     @slots[slot] = u32(index + 1)
-    proof filing_keeps_table(slots, @bundles, index, slot, @slots)
   }
 }

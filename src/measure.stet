@@ -55,7 +55,6 @@ fn shows_catastrophe(code: Code, example: Runaway) -> Bool {
   at = example.silent[steps..example.silent.size - steps].find(true) else return false
   proof {
     message = example.lead_in + example.silent
-    prove message[..example.lead_in.size] == example.lead_in
     hidden_one_is_unsafe(code, message, example.lead_in.size, example.lead_in.size + steps + at)
   }
 
@@ -114,7 +113,6 @@ pub fn measure(code: Code, weights: WeightCount?) -> Verdict {
 
   var heavier = List<Count>()
   while is_worth_counting(1 + heavier.size, weights, detours.next_cost()) {
-    invariant detours.is_ready() and detours.graph() == walked
     invariant detours.last_weight() == closest.weight + heavier.size
     invariant every index, count in heavier {
       count.is_of(walked) and count.weight == closest.weight + 1 + index

@@ -88,7 +88,6 @@ pub proof fn safe_candidate_is_ranked(all: [Standings], candidates: [Candidate],
   }
 
   if all.first_where(each => each.rate == safe.code.rate()) is some(standings) {
-    prove candidates.filter(each => each.code.rate() == standings.rate).has(safe)
     prove standings.entries().has(safe)
     prove any each in standings.ranked { each.candidate() == safe }
   }
@@ -133,6 +132,7 @@ fn best_first(take contenders: List<Contender>) -> List<Contender> {
 proof fn scores_can_be_sorted(contenders: [Contender]) {
   claim is_strict_weak_order(contenders, (a, b) => a.score().is_ahead_of(b.score()))
 
+  // The sort only promises an order if the comparison is one.
   prove every a in contenders {
     every b in contenders {
       every c in contenders { is_in_line(a.score(), b.score(), c.score()) }

@@ -61,18 +61,12 @@ fn spread_checks(graph: Graph) -> List<Checks> {
 
   var checks = List.filled(graph.columns.size, Checks {}), waiting = List<(Int, u32)>()
   for column, taps in graph.columns {
-    invariant every (at, tap) in waiting { follows(graph, at, tap, 0) }
-
     for tap in taps {
-      invariant every (at, earlier) in waiting { follows(graph, at, earlier, 0) }
-
       proof tap_follows(graph, column, tap)
       waiting.push((column, tap))
     }
   }
 
-  prove every each in checks { each.size() == 0 }
-  prove filed_count(checks) == 0
   while waiting.pop() is some((column, proposed)) {
     invariant all_follow(graph, checks, waiting, filed_count(checks))
 
@@ -135,8 +129,8 @@ fn Checks.add(edit self, check: u32) -> u32? {
 
   var rest = check
   while rest != 0 {
-    invariant self == old self
-    invariant (old self).combine(check, rest)
+    // Adding a filed check changes nothing for a window that passes it.
+    invariant self == old self and @combine(check, rest)
 
     proof @combine_more(check, rest, rest.bit_width() - 1)
     edit filed = @by_top_bit[rest.bit_width() - 1]

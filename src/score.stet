@@ -38,19 +38,4 @@ pub spec fn is_in_line(a: Score, b: Score, c: Score) -> Bool {
 }
 
 // The rule never goes in a circle, so a list has a best code, whatever order it's given in.
-pub proof fn is_an_order(a: Score, b: Score, c: Score) {
-  claim is_in_line(a, b, c)
-
-  fractions_compare(a.closest.paths, a.period, b.closest.paths, b.period, c.closest.paths, c.period)
-  fractions_compare(
-    a.closest.wrong_bits, a.period, b.closest.wrong_bits, b.period, c.closest.wrong_bits, c.period,
-  )
-}
-
-// If a/p >= b/q >= c/r, then a/p >= c/r, and those are equal only if all three are.
-proof fn fractions_compare(a: Int, p: Int, b: Int, q: Int, c: Int, r: Int) {
-  require p >= 1, q >= 1, r >= 1
-  claim if a * q >= b * p and b * r >= c * q {
-    a * r >= c * p and (a * r > c * p or (a * q == b * p and b * r == c * q))
-  }
-}
+pub proof fn is_an_order(a: Score, b: Score, c: Score) { claim is_in_line(a, b, c) }

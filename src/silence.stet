@@ -85,10 +85,7 @@ proof fn sent_ones_stay_sent(code: Code, message: [Bool], from: Int, to: Int) {
   claim code.ones_sent(message[..from]) <= code.ones_sent(message[..to])
   decreases to
 
-  if from < to {
-    sent_ones_stay_sent(code, message, from, to - 1)
-    prove message[..to][..to - 1] == message[..to - 1]
-  }
+  if from < to { sent_ones_stay_sent(code, message, from, to - 1) }
 }
 
 // Where the encoder sends no 1s, the message's path is silent.
@@ -100,10 +97,6 @@ proof fn path_is_silent(code: Code, graph: Graph, message: [Bool], from: Int, to
   decreases to - from
 
   if from < to {
-    sent_ones_stay_sent(code, message, from + 1, to)
-    sent_ones_stay_sent(code, message, from, to - 1)
-    prove message[..from] + [message[from]] == message[..from + 1]
-    prove message[..to - 1] + [message[to - 1]] == message[..to]
     edge_is_sent(code, graph, message[..from], message[from])
     edge_is_sent(code, graph, message[..to - 1], message[to - 1])
     path_is_silent(code, graph, message, from + 1, to)
@@ -118,18 +111,10 @@ proof fn no_one_hides(code: Code, graph: Graph, message: [Bool], time: Int) {
 
   if hides_one(code, message, time) {
     steps = reach(code)
-    sent_ones_stay_sent(code, message, time - steps, time)
     sent_ones_stay_sent(code, message, time + 1, time + steps + 1)
-    prove message[..time] + [true] == message[..time + 1]
     edge_is_sent(code, graph, message[..time], true)
     path_is_silent(code, graph, message, time - steps, time)
     path_is_silent(code, graph, message, time + 1, time + steps + 1)
-    prove is_in_silence(
-      graph,
-      graph.place_after(message[..time]),
-      true,
-      max_window * graph.columns.size,
-    )
   }
 }
 
@@ -150,7 +135,5 @@ pub proof fn hidden_one_is_unsafe(code: Code, message: List<Bool>, start: Int, t
   claim not is_safe(code)
 
   sent_ones_stay_sent(code, message, start, time - reach(code))
-  sent_ones_stay_sent(code, message, time - reach(code), time + reach(code) + 1)
   sent_ones_stay_sent(code, message, time + reach(code) + 1, message.size)
-  prove hides_one(code, message, time)
 }

@@ -88,6 +88,7 @@ pub simd fn Walk.advance(edit self) {
   // The layer grows as it's read, since a silent step leads back into it.
   var index = 0
   while index < @layers[@frontier].bundles.size {
+    // The bundles before `index` have been extended, and nothing is added to them afterward.
     invariant @graph == old @graph and @frontier == old @frontier
     invariant @is_complete_up_to(index)
 

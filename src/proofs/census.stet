@@ -86,7 +86,6 @@ proof fn silence_runs_out(graph: Graph, place: Place, done: Int) {
       silence_runs_out(graph, graph.after(place, bit), done + 1)
     } else {
       lingering_is_silent(graph, graph.after(place, bit), left)
-      prove is_in_silence(graph, place, bit, max_window * graph.columns.size)
     }
   }
 }
@@ -122,10 +121,6 @@ proof fn limit_is_idle(
     quiet_zero = if after_zero == weight { quiet - 1 } else { most }
     quiet_one = if after_one == weight { quiet - 1 } else { most }
     nothing_lingers(graph, zero)
-    nothing_lingers(graph, one)
-    prove limit >= 1
-    prove after_zero * most + quiet_zero < limit
-    prove after_one * most + quiet_one < limit
     limit_is_idle(graph, zero, after_zero, quiet_zero, limit - 1, longer - 1, tally)
     limit_is_idle(graph, one, after_one, quiet_one, limit - 1, longer - 1, tally)
     limit_is_idle(graph, one, after_one, quiet_one, limit - 1, longer - 1, :paths)
@@ -141,7 +136,6 @@ proof fn limit_is_enough(graph: Graph, place: Place, weight: Int, most: Int, lim
 
   quiet = longest_silence(graph.columns.size)
   enough = long_enough(graph.columns.size, weight)
-  prove weight * quiet + quiet <= enough <= limit
   nothing_lingers(graph, place)
   limit_is_idle(graph, place, weight, quiet, enough, limit, :paths)
   limit_is_idle(graph, place, weight, quiet, enough, limit, :wrong_bits)
@@ -155,7 +149,6 @@ pub proof fn returning_splits(graph: Graph, place: Place, weight: Int, tally: Ta
 
   if weight >= 0 {
     limit = long_enough(graph.columns.size, weight)
-    prove limit >= 0
     limit_is_enough(graph, place, weight, weight, limit + 1)
     limit_is_enough(
       graph,
@@ -191,9 +184,7 @@ proof fn silent_return_lasts(graph: Graph, place: Place, tally: Tally, steps: In
   claim silent_after(graph, place, steps)
   decreases steps
 
-  if place.state == 0 {
-    rest_is_silent(graph, place, steps)
-  } else if steps > 0 {
+  if place.state == 0 {} else if steps > 0 {
     returning_splits(graph, place, 0, tally)
     bit = returning_by(graph, place, true, 0, tally) > 0
     next = graph.after(place, bit)
@@ -228,17 +219,7 @@ proof fn forgotten_is_at_rest(code: Code, graph: Graph, message: [Bool]) {
   require graph.is_of(code)
   claim is_forgotten(code, message) == (graph.place_after(message).state == 0)
 
-  state = graph.place_after(message).state
   place_holds_end(graph, message)
-  if state != 0 {
-    at = state.trailing_zeros()
-    prove 0 <= at < graph.memory and (state >> at) & 1 == 1
-    prove message[message.size - graph.memory + at]
-  } else {
-    prove every time in max(message.size - graph.memory, 0)..message.size { not message[time] } by {
-      prove (state >> (time + graph.memory - message.size)) & 1 == 0
-    }
-  }
 }
 
 proof fn endings_are_ways_back(code: Code, graph: Graph, message: [Bool], weight: Int, limit: Int) {
@@ -262,7 +243,6 @@ proof fn endings_are_ways_back(code: Code, graph: Graph, message: [Bool], weight
     endings_are_ways_back(code, graph, message + [false], weight, limit - 1)
     endings_are_ways_back(code, graph, message + [true], weight, limit - 1)
     prove (message + [false]).count(bit => bit) == message.count(bit => bit)
-    prove (message + [true]).count(bit => bit) == message.count(bit => bit) + 1
   }
 }
 
@@ -354,7 +334,6 @@ proof fn message_has_detour(code: Code, graph: Graph, distance: Int, message: [B
   bit = message[message.size - 1]
   place = graph.place_after(earlier)
   weight = rest + graph.weight(place, bit)
-  prove earlier + [bit] == message
   edge_is_sent(code, graph, earlier, bit)
   if place.state != 0 {
     forgotten_is_at_rest(code, graph, earlier)

@@ -50,24 +50,6 @@ proof fn tail_meets_one_head(
     }
 
   flipping_twice(graph, tail.place)
-  prove every head in heads {
-    (place_of(head.node) == place_of(node)) == (head.node == node)
-  }
-
-  if latest(heads, node) is some(index) {
-    prove every other, head in heads {
-      other == index or met(graph, paths_in(head, head_weight), tail, tally) == 0
-    }
-
-    sum_differs_at(
-      heads,
-      index,
-      head => met(graph, paths_in(head, head_weight), tail, tally),
-      _ => 0,
-    )
-  } else {
-    prove every head in heads { met(graph, paths_in(head, head_weight), tail, tally) == 0 }
-  }
 }
 
 proof fn head_meets_its_tails(
@@ -140,7 +122,6 @@ proof fn layers_meet(
       tail_weight,
       tally,
     )
-    backward_paths_end_detours(backward, graph, place_of(head.node), tail_weight, :paths)
     backward_paths_end_detours(backward, graph, place_of(head.node), tail_weight, :wrong_bits)
   }
 
@@ -221,7 +202,6 @@ proof fn Join.tail_is_met(self, head_weight: Int, index: Int, tail: Bundle, node
     == joined_at(@heads(head_weight), node, tail, @weight - head_weight)
 
   ending = paths_in(tail, @weight - head_weight)
-  prove @forward.graph.has(ending.place)
   prove every tally: Tally {
     @added(head_weight, index, tally)
       == met_by_tail(@forward.graph, @heads(head_weight), head_weight, ending, tally)
@@ -250,5 +230,4 @@ proof fn Join.all_are_met(self) {
   }
 
   frontier_begins_detours(@forward, @weight, :paths)
-  frontier_begins_detours(@forward, @weight, :wrong_bits)
 }

@@ -82,9 +82,6 @@ pub proof fn zeros_are_silent(graph: Graph, place: Place) {
   claim graph.after(place, false) == Place { state: 0, column: graph.column_after(place.column) }
   claim graph.before(place, false).state == 0 and not graph.bit_into(place, false)
   claim graph.weight(graph.before(place, false), false) == 0
-
-  prove window_of(0, false, graph.memory) == 0
-  prove every taps in graph.columns { ones_among(taps, 0) == 0 }
 }
 
 proof fn window_adds_bit(state: u32, bit: Bool, memory: Memory) {
@@ -132,17 +129,6 @@ pub spec fn holds_end(bits: u32, width: Int, message: [Bool]) -> Bool {
   }
 }
 
-proof fn window_holds_end(state: u32, memory: Memory, message: [Bool], bit: Bool) {
-  require state >> memory == 0, holds_end(state, memory, message)
-  claim holds_end(window_of(state, bit, memory), memory + 1, message + [bit])
-  claim holds_end(window_of(state, bit, memory) >> 1, memory, message + [bit])
-
-  window = window_of(state, bit, memory)
-  prove every at in 0..memory { (window >> at) & 1 == (state >> at) & 1 }
-  prove every at in 0..memory { ((window >> 1) >> at) & 1 == (window >> (at + 1)) & 1 }
-  prove ((window >> memory) & 1 == 1) == bit
-}
-
 pub proof fn place_holds_end(graph: Graph, message: [Bool]) {
   claim graph.place_after(message).column == message.size % graph.columns.size
   claim holds_end(graph.place_after(message).state, graph.memory, message)
@@ -150,8 +136,6 @@ pub proof fn place_holds_end(graph: Graph, message: [Bool]) {
   if message.last() is some(last) {
     earlier = message[..message.size - 1]
     place_holds_end(graph, earlier)
-    window_holds_end(graph.place_after(earlier).state, graph.memory, earlier, last)
-    prove earlier + [last] == message
   }
 }
 
@@ -172,7 +156,6 @@ proof fn parities_agree(code: Code, message: [Bool], window: u32, tap: u32, bits
   parity_gains_bit(window, tap, at)
   if bits > 1 {
     parities_agree(code, message, window, tap, bits - 1)
-    prove ((window & tap) >> at) >> 1 == (window & tap) >> (at + 1)
   } else {
     prove ((window & tap) >> at) >> 1 == 0
   }
@@ -199,7 +182,5 @@ pub proof fn edge_is_sent(code: Code, graph: Graph, message: [Bool], bit: Bool) 
 
   state = graph.place_after(message).state
   place_holds_end(graph, message)
-  window_holds_end(state, graph.memory, message, bit)
   ones_agree(code, message + [bit], window_of(state, bit, graph.memory), code.taps.size)
-  prove (message + [bit])[..message.size] == message
 }

@@ -8,7 +8,6 @@ proof fn extending_keeps_detours(graph: Graph, paths: Paths, weight: Int, tally:
 
   if paths.place.state != 0 {
     returning_splits(graph, paths.place, weight - paths.weight, :paths)
-    returning_splits(graph, paths.place, weight - paths.weight, :wrong_bits)
     step_keeps_detours(graph, paths, false, weight, tally)
     step_keeps_detours(graph, paths, true, weight, tally)
   }
@@ -43,11 +42,6 @@ proof fn layers_keep_detours(graph: Graph, layers: [Layer], end: Int, weight: In
   }
 }
 
-proof fn empty_paths_are_not_detours(graph: Graph, columns: Int, weight: Int, tally: Tally) {
-  require weight > 0
-  claim empty_worth(graph, :finishing(weight, tally), columns) == 0
-}
-
 proof fn seeds_begin_detours(graph: Graph, columns: Int, weight: Int, tally: Tally) {
   require weight > 0, 0 <= columns <= graph.columns.size
   claim seeded(graph, :finishing(weight, tally), columns)
@@ -56,8 +50,6 @@ proof fn seeds_begin_detours(graph: Graph, columns: Int, weight: Int, tally: Tal
   if columns > 0 {
     seeds_begin_detours(graph, columns - 1, weight, tally)
     step_keeps_detours(graph, empty_path(columns - 1), true, weight, tally)
-  } else {
-    empty_paths_are_not_detours(graph, graph.columns.size, weight, tally)
   }
 }
 
@@ -66,12 +58,7 @@ proof fn heavy_layers_are_idle(graph: Graph, layers: [Layer], end: Int, weight: 
   claim total_worth(graph, :finishing(weight, tally), layers, end)
     == total_worth(graph, :finishing(weight, tally), layers, weight + 1)
 
-  if end > weight + 1 {
-    heavy_layers_are_idle(graph, layers, end - 1, weight, tally)
-    prove every bundle in layers[end - 1].bundles {
-      worth(graph, :finishing(weight, tally), paths_in(bundle, end - 1)) == 0
-    }
-  }
+  if end > weight + 1 { heavy_layers_are_idle(graph, layers, end - 1, weight, tally) }
 }
 
 // Each detour begins with just one of the paths in the layers from the frontier on.
@@ -90,9 +77,6 @@ pub proof fn frontier_begins_detours(walk: Walk, weight: Int, tally: Tally) {
   if weight < walk.layers.size {
     heavy_layers_are_idle(walk.graph, walk.layers, walk.layers.size, weight, tally)
   }
-
-  prove walk.surplus(:finishing(weight, tally))
-    == seeded(walk.graph, :finishing(weight, tally), walk.graph.columns.size)
 }
 
 // Tallies the paths of one weight that a walk has at a place.
@@ -172,28 +156,6 @@ proof fn place_draws_on_sources(graph: Graph, weight: Int, place: Place, tally: 
   }
 }
 
-proof fn layer_draws(
-  graph: Graph,
-  query: Query,
-  a: Query,
-  b: Query,
-  c: Query,
-  bundles: [Bundle],
-  weight: Int,
-) {
-  require draws_on(graph, query, a, b, c),
-    every bundle in bundles { graph.has(place_of(bundle.node)) }
-  claim layer_onward(graph, query, bundles, weight)
-    == layer_worth(graph, a, bundles, weight)
-      + layer_worth(graph, b, bundles, weight)
-      + layer_worth(graph, c, bundles, weight)
-
-  if bundles.last() is some(last) {
-    layer_draws(graph, query, a, b, c, bundles[..bundles.size - 1], weight)
-    prove graph.has(paths_in(last, weight).place)
-  }
-}
-
 proof fn layers_draw(
   graph: Graph,
   query: Query,
@@ -210,10 +172,7 @@ proof fn layers_draw(
       + total_worth(graph, c, layers, end)
   decreases end
 
-  if 1 <= end <= layers.size {
-    layers_draw(graph, query, a, b, c, layers, end - 1)
-    layer_draws(graph, query, a, b, c, layers[end - 1].bundles, end - 1)
-  }
+  if 1 <= end <= layers.size { layers_draw(graph, query, a, b, c, layers, end - 1) }
 }
 
 proof fn only_its_layer_counts(walk: Walk, query: Query, end: Int) {
@@ -225,14 +184,7 @@ proof fn only_its_layer_counts(walk: Walk, query: Query, end: Int) {
       0
     }
 
-  if end > 0 {
-    only_its_layer_counts(walk, query, end - 1)
-    if not (query is :at(weight, _, _) and weight == end - 1) {
-      prove every bundle in walk.layers[end - 1].bundles {
-        worth(walk.graph, query, paths_in(bundle, end - 1)) == 0
-      }
-    }
-  }
+  if end > 0 { only_its_layer_counts(walk, query, end - 1) }
 }
 
 proof fn empty_paths_arrive(graph: Graph, columns: Int, weight: Int, place: Place, tally: Tally) {
@@ -290,7 +242,6 @@ proof fn paths_have_arrived(walk: Walk, weight: Int, place: Place, tally: Tally)
   only_its_layer_counts(walk, b, walk.frontier)
   only_its_layer_counts(walk, c, walk.frontier)
   seeds_arrive(graph, graph.columns.size, weight, place, tally)
-  prove walk.surplus(query) == seeded(graph, query, graph.columns.size)
 }
 
 proof fn open_paths_are_endings(
@@ -316,7 +267,6 @@ proof fn open_paths_are_endings(
     quiet_zero = if after_zero == weight { quiet - 1 } else { most }
     quiet_one = if after_one == weight { quiet - 1 } else { most }
     nothing_lingers(graph, zero)
-    nothing_lingers(graph, one)
     if after_zero >= 0 {
       open_paths_are_endings(walk, graph, zero, after_zero, quiet_zero, tally)
     }
@@ -328,10 +278,6 @@ proof fn open_paths_are_endings(
 
     edge_is_retraced(graph, walk.graph, place, false)
     edge_is_retraced(graph, walk.graph, place, true)
-    prove walk.arriving(weight, graph.flipped(place), false, tally)
-      == returning_by(graph, place, false, weight, tally)
-    prove walk.arriving(weight, graph.flipped(place), true, tally)
-      == returning_by(graph, place, true, weight, tally)
     paths_have_arrived(walk, weight, graph.flipped(place), tally)
     returning_splits(graph, place, weight, tally)
   }
@@ -360,11 +306,9 @@ pub proof fn backward_paths_end_detours(
   if place.state == 0 and weight == 0 {
     one = graph.after(place, true)
     rest = -graph.weight(place, true)
-    nothing_lingers(graph, one)
     open_paths_are_endings(walk, graph, one, rest, longest_silence(graph.columns.size), tally)
     open_paths_are_endings(walk, graph, one, rest, longest_silence(graph.columns.size), :paths)
     no_detour_is_silent(graph, place, tally)
-    zeros_are_silent(graph, place)
     edge_is_retraced(graph, walk.graph, place, false)
     edge_is_retraced(graph, walk.graph, place, true)
     paths_have_arrived(walk, 0, graph.flipped(place), tally)

@@ -47,21 +47,9 @@ spec fn is_filed(slots: [u32], bundles: [Bundle], index: Int) -> Bool {
   }
 }
 
-proof fn node_has_one_slot(slots: [u32], bundles: [Bundle], filed: Int, node: Node, slot: Int) {
-  require is_table_of(slots, bundles, filed), is_slot_for(slots, bundles, node, slot)
-  claim every other in 0..slots.size {
-    if node_at(slots, bundles, other) == node { other == slot }
-  }
-}
-
 proof fn slot_has_latest(slots: [u32], bundles: [Bundle], node: Node, slot: Int) {
   require is_table_of(slots, bundles, bundles.size), is_slot_for(slots, bundles, node, slot)
   claim (latest(bundles, node) else -1) == Int(slots[slot]) - 1
-
-  node_has_one_slot(slots, bundles, bundles.size, node, slot)
-  prove every index in 0..bundles.size {
-    if bundles[index].node == node { is_filed(slots, bundles, index) and index < slots[slot] }
-  }
 }
 
 proof fn same_nodes_keep_table(slots: [u32], before: [Bundle], after: [Bundle]) {
@@ -69,11 +57,6 @@ proof fn same_nodes_keep_table(slots: [u32], before: [Bundle], after: [Bundle]) 
   require every index in 0..before.size { after[index].node == before[index].node }
   claim is_table_of(slots, after, before.size)
   claim every slot in 0..slots.size { node_at(slots, after, slot) == node_at(slots, before, slot) }
-
-  prove every slot in 0..slots.size { node_at(slots, after, slot) == node_at(slots, before, slot) }
-  prove every index in 0..before.size {
-    is_filed(slots, before, index) and is_filed(slots, after, index)
-  }
 }
 
 proof fn filing_keeps_table(slots: [u32], bundles: [Bundle], index: Int, slot: Int, after: [u32]) {
@@ -83,7 +66,6 @@ proof fn filing_keeps_table(slots: [u32], bundles: [Bundle], index: Int, slot: I
   require every other in 0..slots.size { other == slot or after[other] == slots[other] }
   claim is_table_of(after, bundles, index + 1)
 
-  prove node_at(after, bundles, slot) == bundles[index].node
   prove every other in 0..slots.size {
     other == slot or node_at(after, bundles, other) == node_at(slots, bundles, other)
   }
@@ -93,10 +75,4 @@ proof fn filing_keeps_table(slots: [u32], bundles: [Bundle], index: Int, slot: I
       is_taken_up_to(slots, bundles, node, other) and is_taken_up_to(after, bundles, node, other)
     }
   }
-
-  prove every earlier in 0..index {
-    is_filed(slots, bundles, earlier) and is_filed(after, bundles, earlier)
-  }
-
-  prove is_filed(after, bundles, index)
 }

@@ -70,8 +70,6 @@ proof fn Checks.combine_more(self, check: u32, rest: u32, top: Int) {
   claim @combine(check, rest ^ @by_top_bit[top])
 
   filed = @by_top_bit[top]
-  prove filed == 0 or filed >> top == 1
-  prove (rest ^ filed).bit_width() <= rest.bit_width()
   prove every window: u32 {
     if @allow(window) { parity(window & (rest ^ filed)) == parity(window & check) }
   } by {
@@ -82,10 +80,6 @@ proof fn Checks.combine_more(self, check: u32, rest: u32, top: Int) {
 proof fn tap_follows(graph: Graph, column: Int, tap: u32) {
   require 0 <= column < graph.columns.size, graph.columns[column].has(tap)
   claim follows(graph, column, tap, 0)
-
-  prove every window: u32 {
-    if ones_among(graph.columns[column], window) == 0 { parity(window & tap) == 0 }
-  }
 }
 
 proof fn silence_passes(graph: Graph, checks: Checks, place: Place, bit: Bool, depth: Int) {
@@ -105,7 +99,6 @@ proof fn combination_follows(
   require checks.combine(check, rest)
   claim follows(graph, column, rest, depth)
 
-  prove rest >> graph.memory <= 1
   prove every place: Place {
     every bit: Bool {
       if place.column == column and is_in_silence(graph, place, bit, depth) {
@@ -121,7 +114,6 @@ proof fn sum_follows(graph: Graph, column: Int, a: u32, b: u32, depth: Int) {
   require follows(graph, column, a, depth), follows(graph, column, b, depth)
   claim follows(graph, column, a ^ b, depth)
 
-  prove (a ^ b) >> graph.memory <= 1
   prove every place: Place {
     every bit: Bool {
       if place.column == column and is_in_silence(graph, place, bit, depth) {
@@ -140,7 +132,6 @@ proof fn passes_check(graph: Graph, place: Place, bit: Bool, check: u32, depth: 
 
   silence_shortens(graph, place, depth, deeper)
   silence_shortens(graph, graph.after(place, bit), depth, deeper)
-  prove is_in_silence(graph, place, bit, depth)
 }
 
 proof fn follows_deeper(graph: Graph, column: Int, check: u32, depth: Int) {
@@ -175,8 +166,6 @@ proof fn all_follow_deeper(graph: Graph, checks: [Checks], waiting: [(Int, u32)]
 proof fn windows_overlap(window: u32, bit: Bool, memory: Memory, check: u32) {
   require check >> memory == 0
   claim parity(window_of(window >> 1, bit, memory) & check) == parity(window & (check <<% 1))
-
-  prove window_of(window >> 1, bit, memory) & check == (window & (check <<% 1)) >> 1
 }
 
 proof fn passes_before(graph: Graph, place: Place, bit: Bool, check: u32, depth: Int) {
@@ -190,7 +179,6 @@ proof fn passes_before(graph: Graph, place: Place, bit: Bool, check: u32, depth:
   silence_shortens(graph, next, depth, depth + 2)
   passes_check(graph, next, next_bit, check, depth, depth)
   windows_overlap(window_of(place.state, bit, graph.memory), next_bit, graph.memory, check)
-  prove next.state == window_of(place.state, bit, graph.memory) >> 1
 }
 
 proof fn follows_before(graph: Graph, column: Int, check: u32, depth: Int) {
@@ -219,9 +207,7 @@ proof fn passes_after(graph: Graph, column: Int, place: Place, bit: Bool, check:
   dropped =
     is_silent_into(graph, place, true) and silent_before(graph, graph.before(place, true), depth)
   back_then_forward(graph, place, dropped)
-  prove silent_after(graph, place, depth + 2)
   silence_shortens(graph, place, depth, depth + 2)
-  prove graph.before(place, dropped).column == column
   passes_check(
     graph,
     graph.before(place, dropped),
@@ -239,7 +225,6 @@ proof fn follows_after(graph: Graph, column: Int, check: u32, depth: Int) {
   require follows(graph, column, check, depth), check & 1 == 0, depth >= 0
   claim follows(graph, graph.column_after(column), check >> 1, depth + 1)
 
-  prove (check >> 1) >> graph.memory <= 1
   prove every place: Place {
     every bit: Bool {
       if place.column == graph.column_after(column)

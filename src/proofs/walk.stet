@@ -195,7 +195,6 @@ proof fn adding_adds_worth(
       paths_in(bundle, weight),
       paths_in(after[index], weight),
     )
-    sum_with(before, index, after[index], each => worth(graph, query, paths_in(each, weight)))
   }
 }
 
@@ -259,8 +258,6 @@ proof fn adding_extends(
   done = if paths.weight == before.frontier { index + 1 } else { 0 }
   was = before.layers[paths.weight].bundles
   now = after.layers[paths.weight].bundles
-  prove before.graph.has(place_of(longer.node))
-  prove every each in now { before.graph.has(place_of(each.node)) }
   prove is_in_graph(after.graph, after.layers)
   if is_merged(was, paths.weight) and every i, each in was {
     i >= done or (paths.weight == 0 and state_of(each.node) == 0)
@@ -310,13 +307,6 @@ spec fn are_starts(graph: Graph, starts: [Bundle]) -> Bool {
     and every column, start in starts { paths_in(start, 0) == empty_path(column) }
 }
 
-proof fn starts_are_empty(graph: Graph, query: Query, starts: [Bundle], count: Int) {
-  require are_starts(graph, starts), 0 <= count <= starts.size
-  claim layer_worth(graph, query, starts[..count], 0) == empty_worth(graph, query, count)
-
-  if count > 0 { starts_are_empty(graph, query, starts, count - 1) }
-}
-
 proof fn only_first_layer_counts(graph: Graph, query: Query, layers: [Layer], end: Int) {
   require 1 <= end <= layers.size,
     every weight, layer in layers { weight == 0 or layer.bundles.is_empty() }
@@ -340,7 +330,6 @@ proof fn starts_are_seeded(graph: Graph, layers: [Layer], starts: [Bundle]) {
     total_worth(graph, query, layers, layers.size) == seeded(graph, query, 0)
   } by {
     only_first_layer_counts(graph, query, layers, layers.size)
-    starts_are_empty(graph, query, starts, starts.size)
   }
 }
 
@@ -372,7 +361,6 @@ proof fn bundle_is_extended(before: Walk, between: Walk, after: Walk, bundle: Bu
   claim after.graph == before.graph and after.frontier == before.frontier
 
   bundles = before.layers[before.frontier].bundles
-  prove between.layers[before.frontier].bundles[index] == bundles[index]
   prove after.layers[before.frontier].bundles[..index + 1] == bundles[..index] + [bundles[index]]
 }
 
