@@ -16,7 +16,12 @@ pub spec fn Contender.candidate(self) -> Candidate {
 
 pub spec fn Reject.candidate(self) -> Candidate { Candidate { name: @name, code: @code } }
 
-pub fn Contender.score(self) -> Score { Score(@profile.code, @profile.closest) }
+pub fn Contender.score(self) -> Score {
+  claim result.closest == @profile.closest and result.period == @profile.code.schedule[0].size
+  claim result.states == 1 << (@profile.code.window - 1)
+
+  Score(@profile.code, @profile.closest)
+}
 
 // The results for one rate.
 pub type Standings {

@@ -95,12 +95,7 @@ fn ranked_row(standings: Standings, place: Int) -> List<Text> {
 fn per_bit(count: Int, period: Int) -> Text { (F64(count) / F64(period)).to_fixed(2) }
 
 fn weakest_case(contender: Contender) -> Text {
-  claim "{title(contender.name, contender.profile.code)}: distance {contender.profile.closest.weight}".bytes.is_prefix_of(
-    result
-  )
-  claim result.ends_with(
-    "  input   {bits_text(contender.profile.example)}\n  sends   {bits_text(contender.profile.code.encode(contender.profile.example))}\n"
-  )
+  claim shows_case(result, contender)
 
   profile = contender.profile
   spectrum = profile.spectrum()
@@ -117,6 +112,17 @@ fn weakest_case(contender: Contender) -> Text {
   text.add("  input   {bits_text(profile.example)}\n")
   text.add("  sends   {bits_text(profile.code.encode(profile.example))}\n")
   text
+}
+
+// Tests that the text starts with the code's distance, and ends with its example.
+spec fn shows_case(text: [u8], contender: Contender) -> Bool {
+  profile = contender.profile
+  heading = "{title(contender.name, profile.code)}: distance {profile.closest.weight}"
+  sent = profile.code.encode(profile.example)
+  ending = "  input   {bits_text(profile.example)}\n  sends   {bits_text(sent)}\n"
+  ("{heading}\n".bytes.is_prefix_of(text) or "{heading},".bytes.is_prefix_of(text))
+    and text.size >= ending.size
+    and text[text.size - ending.size..] == ending.bytes
 }
 
 fn labeled(label: Str, numbers: [Int]) -> List<Text> {

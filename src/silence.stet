@@ -136,4 +136,8 @@ pub proof fn hidden_one_is_unsafe(code: Code, message: List<Bool>, start: Int, t
 
   sent_ones_stay_sent(code, message, start, time - reach(code))
   sent_ones_stay_sent(code, message, time + reach(code) + 1, message.size)
+
+  // Nothing is sent after `start`, so nothing is sent within reach of this 1.
+  sent_ones_stay_sent(code, message, time - reach(code), time + reach(code) + 1)
+  prove hides_one(code, message, time)
 }

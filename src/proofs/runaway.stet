@@ -85,6 +85,15 @@ proof fn tap_follows(graph: Graph, column: Int, tap: u32) {
 proof fn silence_passes(graph: Graph, checks: Checks, place: Place, bit: Bool, depth: Int) {
   require checks.follow(graph, place.column, depth), is_in_silence(graph, place, bit, depth)
   claim checks.allow(window_of(place.state, bit, graph.memory))
+
+  // Taking one check at a time makes the proof much quicker.
+  prove every top in 0..max_window {
+    parity(window_of(place.state, bit, graph.memory) & checks.by_top_bit[top]) == 0
+  } by {
+    if checks.by_top_bit[top] != 0 {
+      passes_check(graph, place, bit, checks.by_top_bit[top], depth, depth)
+    }
+  }
 }
 
 proof fn combination_follows(
