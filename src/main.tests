@@ -129,6 +129,20 @@ test "the printed advice and examples agree with the model" (seed: u32) with sce
   })
 }
 
+test "a second --file doesn't replace the first" with scenarios {
+  with_tool(() => {
+    write_file("better", "171,133\n")
+    expect run_command("rank -f better -f codes") == run_command("rank 171,133 small=7,5")
+  })
+}
+
+test "a comment ends at a carriage return" with scenarios {
+  with_tool(() => {
+    expect run_command("rank -f -", input: "7,5 # old\r171,133\r")
+      == run_command("rank 7,5 171,133")
+  })
+}
+
 test "rank refuses bad input, and prints no partial report" with scenarios {
   with_tool(() => {
     expect run_command("rank") == refused("there are no codes to rank")
@@ -153,6 +167,12 @@ test "search ranks the best code of each size" with scenarios {
     expect run_command("search --rate 2/4 --outputs 3 --window 3").stdout.contains("use 7,")
     expect run_command("search --taps 6,5")
       == CommandResult { exit_code: 1, stdout: "Every code in that family is catastrophic.\n" }
+  })
+}
+
+test "a second --taps doesn't replace the first" with scenarios {
+  with_tool(() => {
+    expect run_command("search -t 171,133 -t 7,5") == refused("--taps can only be given once")
   })
 }
 
