@@ -143,6 +143,37 @@ test "a comment ends at a carriage return" with scenarios {
   })
 }
 
+test "every candidate is ranked, however they're spread over arguments and files" (seed: u32)
+    with scenarios {
+  var rng = random.new(seed)
+  groups = List.filled_by(1 + rng.below(5), group => {
+    List.filled_by(
+      rng.below(4),
+      index => "c{group}{index}={model.random_code(edit rng, 3).notation()}",
+    )
+  })
+
+  ending = each("\n", "\r\n", "\r")
+  separators: List<Text> = [ending, " # a comment{ending}", "{ending}{ending}# 7,5{ending}"]
+  files = groups[1..].map(group => group.join(separators[rng.below(separators.size)]))
+  piped = rng.below(files.size + 1)
+  with_tool(() => {
+    var arguments = copy groups[0], input = ""
+    for index, text in files {
+      if index == piped {
+        input = text
+        arguments.push("-f -")
+      } else {
+        write_file("file{index}", text)
+        arguments.push("-f file{index}")
+      }
+    }
+
+    expect run_command("rank {arguments.join(" ")}", input: input)
+      == run_command("rank {groups.flat_map(group => group).join(" ")}")
+  })
+}
+
 test "rank refuses bad input, and prints no partial report" with scenarios {
   with_tool(() => {
     expect run_command("rank") == refused("there are no codes to rank")
