@@ -19,7 +19,7 @@ type Command =
   | encode(code: Text, bits: Text)        // print the bits that a code sends for a message
 
 data RankOptions {
-  file: cli.FileOrDash?,  // read more codes from this file, one on each line
+  files: List<cli.FileOrDash>,  // read more codes from this file, one on each line
   weights: WeightCount?,  // count N weights from the distance up (by default 5, or fewer if costly)
 }
 
@@ -27,12 +27,12 @@ data SearchOptions {
   rate: Text = "1/2",  // message bits over sent bits, such as 3/4
   window: Window?,  // find the best code for each window of up to K bits
   outputs: Int?,  // with --window, use N tap patterns (the fewest that the rate allows by default)
-  taps: Text?,  // keep these taps, and find only a schedule
+  taps: List<Text>,  // keep these taps, and find only a schedule
   weights: WeightCount?,  // count N weights from the distance up (by default 5, or fewer if costly)
 }
 
 Command is cli.Cli
-RankOptions is cli.Cli { file as "-f --file FILE", weights as "-w --weights N" }
+RankOptions is cli.Cli { files as "-f --file FILE", weights as "-w --weights N" }
 
 SearchOptions is cli.Cli {
   rate as "-r --rate RATE",
@@ -57,18 +57,25 @@ fn run(command: Command) -> Outcome {
 
 fn run_rank(codes: [Text], options: RankOptions) -> Outcome {
   var all = codes.map(text => candidates.parse(text))
-  if options.file is some(file) { all.append(read_candidates(file.path())) }
+  for file in options.files { all.append(read_candidates(file)) }
   if all.is_empty() { fail Refusal { message: "there are no codes to rank" } }
   compare(all, options.weights)
 }
 
-fn read_candidates(path: Path?) -> List<Candidate> {
+fn read_candidates(file: cli.FileOrDash) -> List<Candidate> {
+  source: Text = if file.file() is none { "" } else { "{file.text()}: " }
   var all = List<Candidate>(), number = 0
-  io.reader_or_stdin(path).each_line(line => {
-    number += 1
-    text = line.utf8() else fail Refusal { message: "line {number} isn't UTF-8" }
-    found = candidates.parse_line(text) catch e { fail Refusal { message: "line {number}: {e}" } }
-    if found is some(candidate) { all.push(candidate) }
+  io.reader_or_stdin(file.path()).each_line(bytes => {
+    // A carriage return ends a line too, or a comment would hide the codes after it.
+    for line in bytes.split('\r') {
+      number += 1
+      text = line.utf8() else fail Refusal { message: "{source}line {number} isn't UTF-8" }
+      found = candidates.parse_line(text) catch e {
+        fail Refusal { message: "{source}line {number}: {e}" }
+      }
+
+      if found is some(candidate) { all.push(candidate) }
+    }
   })
 
   all
@@ -96,18 +103,20 @@ fn run_search(options: SearchOptions) -> Outcome {
 
 fn families(options: SearchOptions) -> List<Family> {
   rate = family.parse_rate(options.rate)
-  match (options.window, options.outputs, options.taps) {
-    (some(longest), chosen, none) => {
-      outputs = chosen else family.fewest_outputs(rate)
-      List.filled_by(longest, shorter => Family(:any_of(outputs, shorter + 1), rate))
-    }
-    (none, none, some(taps)) => {
-      if taps.has('/') { fail Refusal { message: "--taps takes no schedule" } }
-      [Family(:given(candidates.parse(taps).code.taps), rate)]
-    }
-    (none, _, none) => fail Refusal { message: "a search needs --window or --taps" }
-    else => fail Refusal { message: "--taps can't go with --window or --outputs" }
+  if options.taps.is_empty() {
+    longest = options.window else fail Refusal { message: "a search needs --window or --taps" }
+    outputs = options.outputs else family.fewest_outputs(rate)
+    return List.filled_by(longest, shorter => Family(:any_of(outputs, shorter + 1), rate))
   }
+
+  if options.window is not none or options.outputs is not none {
+    fail Refusal { message: "--taps can't go with --window or --outputs" }
+  }
+
+  options.taps.map(taps => {
+    if taps.has('/') { fail Refusal { message: "--taps takes no schedule" } }
+    Family(:given(candidates.parse(taps).code.taps), rate)
+  })
 }
 
 fn compare(all: [Candidate], weights: WeightCount?) -> Outcome {

@@ -182,7 +182,7 @@ test "rank refuses bad input, and prints no partial report" with scenarios {
     expect run_command("rank -f -", input: "7,5\n\n7,0")
       == refused("line 3: 7,0: a tap pattern of 0 taps nothing")
     write_file("binary", [u8(0xff)])
-    expect run_command("rank -f binary") == refused("line 1 isn't UTF-8")
+    expect run_command("rank -f codes -f binary") == refused("binary: line 1 isn't UTF-8")
     expect run_command("rank -f missing") == refused("\"missing\": no such file or folder")
     expect run_command("rank -w 0 7,5") == refused("--weights: must be at least 1 (see --help)")
     expect run_command("rank -w 100 7,5")
@@ -203,7 +203,9 @@ test "search ranks the best code of each size" with scenarios {
 
 test "a second --taps doesn't replace the first" with scenarios {
   with_tool(() => {
-    expect run_command("search -t 171,133 -t 7,5") == refused("--taps can only be given once")
+    expect run_command("search -t 171,133 -t 7,5") == run_command("rank 171,133 7,5")
+    expect run_command("search -r 2/3 -t 171,133 -t 7,5 -t 6,5")
+      == run_command("rank 171,133/10,11 7,5/11,10")
   })
 }
 
