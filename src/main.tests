@@ -82,6 +82,14 @@ test "with only catastrophic codes, nothing is recommended and the exit code is 
   })
 }
 
+test "the advice says which code it means, when a catastrophic one has the same name"
+    with scenarios {
+  with_tool(() => {
+    expect run_command("rank ours=6,5 ours=7,5").stdout.starts_with("Rate 1/2: use ours (7,5)\n")
+    expect run_command("rank 6,5 6,5=7,5").stdout.starts_with("Rate 1/2: use 6,5 (7,5)\n")
+  })
+}
+
 // Returns the model's distance for a code that isn't catastrophic, and its number of closest paths.
 fn closest_by_model(code: Code) -> (Int, Int) {
   totals = model.detours_by_weight(code, code.taps.size * code.window)
