@@ -21,10 +21,14 @@ fn sections(standings: Standings) -> List<Text> {
   all
 }
 
-// Tests that the text's first line recommends the code that's ranked first, if there is one.
+// Tests that the text's first line recommends the code that's ranked first, if there is one. It has
+// to spell that code out, since a rejected one may have the same name.
 spec fn gives_advice(section: [u8], standings: Standings) -> Bool {
   if standings.ranked.first() is some(best) {
-    "Rate {standings.rate}: use {best.name}\n".bytes.is_prefix_of(section)
+    named = "Rate {standings.rate}: use {best.name}"
+    notation = best.profile.code.notation()
+    "{named} ({notation})\n".bytes.is_prefix_of(section)
+      or (best.name == notation and "{named}\n".bytes.is_prefix_of(section))
   } else {
     "Rate {standings.rate}: no code can be recommended\n".bytes.is_prefix_of(section)
   }
