@@ -21,7 +21,7 @@ SPEC.md is a brief, so these are our readings of it.
 - A catastrophic code has no distance. Its example is the start of an endless input that sends only a few 1s.
 - An example starts at the schedule's first column, so it may begin with 0s. It ends with the 0s that clear the window.
 - One bad candidate, or a count above 2^63 - 1, refuses the whole run, with no partial report.
-- A name can't be blank or have control characters. Names needn't be different.
+- A name can't be blank or have control characters. Names needn't be different, so the advice gives the code as well as its name.
 - The codes on the command line come first, and then each file's in turn. A line can end with LF, CR LF or CR.
 - If `--rate`, `--window`, `--outputs` or `--weights` is repeated, the last one counts.
 - A search's `--rate` isn't reduced, so 2/4 tries schedules of two columns. Its schedules can have at most 64 places (outputs times columns), and it refuses a rate above 1.

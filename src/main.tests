@@ -120,7 +120,7 @@ test "the printed advice and examples agree with the model" (seed: u32) with sce
         expect outcome.stdout.contains(
           "{title}catastrophic, since endless 1s in the input can change just {sends.count("1")} sent"
         )
-        expect not outcome.stdout.contains("use c{index}\n")
+        expect not outcome.stdout.contains("use c{index}")
         continue
       }
 
@@ -129,7 +129,7 @@ test "the printed advice and examples agree with the model" (seed: u32) with sce
 
       advice =
         outcome.stdout.cut_text("Rate {code.rate()}: use c").1 else panic("there's no advice")
-      advised = codes[advice.cut('\n').0.to_int() else panic("a name ends with its index")]
+      advised = codes[advice.cut(' ').0.to_int() else panic("a name ends with its index")]
       (best_distance, best_paths) = closest_by_model(advised)
       expect advised.rate() == code.rate()
       expect (-best_distance, best_paths * code.period()) <= (-distance, paths * advised.period())

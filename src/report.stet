@@ -59,7 +59,7 @@ fn summary(standings: Standings) -> Text {
   }
 
   advice = if standings.ranked.first() is some(best) {
-    "use {best.name}"
+    "use {title(best.name, best.profile.code)}"
   } else {
     "no code can be recommended"
   }

@@ -39,5 +39,5 @@ expect_line ' 1 37505,22327 8192 16 1.00 2.00 9.0 dB recommended'
 # A long list, in which many large codes rank above many small ones.
 awk 'BEGIN { for (i = 0; i < 50000; i++) print "a" i "=7,5\nb" i "=15,17" }' > codes
 "$PROGRAM" rank --weights 1 --file codes > out
-expect_line 'Rate 1/2: use b0'
+expect_line 'Rate 1/2: use b0 (15,17)'
 expect_line ' 50001 a0 4 5 1.00 1.00 4.0 dB best for its size'
