@@ -40,6 +40,10 @@ test "padding on the right isn't part of the window" {
   expect Code.parse("37777777777,1").states() == 1 << 31
 }
 
+test "the longest window can be padded to whole octal digits" {
+  expect Code.parse("74550123242,71060474216") == Code.parse("36264051521,34430236107")
+}
+
 test "a rate is in lowest terms" {
   expect Code.parse("7,7,5").rate() == Rate { message: 1, sent: 3 }
   expect Code.parse("7,5/110,101").rate() == Rate { message: 3, sent: 4 }
