@@ -55,6 +55,20 @@ test "a code is written as it's read" {
   expect Code.parse(notation).notation() == notation
 }
 
+test "any code is read as it's written, and with its taps padded to as many as 63 bits" (
+  seed: u32,
+) {
+  var rng = random.new(seed)
+  for window in 1..=max_window {
+    code = model.random_thin_code(edit rng, window)
+    expect Code.parse(code.notation()) == code
+    schedule = code.schedule.map(row => bits_text(row)).join(",")
+    padding = rng.below(64 - window)
+    taps = code.taps.map(tap => (Int(tap) << padding).to_radix(8)).join(",")
+    expect Code.parse("{taps}/{schedule}") == code
+  }
+}
+
 test "each mistake is named" {
   expect Code.parse(each("", "7,", "7,8", "+7,5", "7, 5", "/1")) fails :not_octal
   expect Code.parse(each("40000000000,1", "7777777777777777777777777")) fails :too_long
