@@ -15,7 +15,7 @@ SPEC.md is a brief, so these are our readings of it.
 5. A search never misses a code in its family that's better than the one it reports.
 
 ## Other rules that a user would notice
-- Shorter tap patterns are padded with zeros on the left. Zeros that all of them have on the right aren't part of the window, so 554,744 is 133,171.
+- Shorter tap patterns are padded with zeros on the left. Zeros that all of them have on the right aren't part of the window, so 554,744 is 133,171. With those zeros, a pattern can have up to 63 bits.
 - A pattern of 0, or a schedule that sends nothing at all, is refused. A row or a column of 0s is allowed, and a pattern that's never sent still counts toward the window.
 - A schedule that loses a message bit altogether counts as catastrophic, as does any rate above 1.
 - A catastrophic code has no distance. Its example is the start of an endless input that sends only a few 1s.

@@ -62,15 +62,24 @@ pub fn Code.new(taps: [u32], take schedule: Schedule) -> Code {
 // Reads TAPS or TAPS/SCHEDULE, as in 171,133/110,101.
 pub fn Code.parse(text: Str) -> Code {
   (tap_text, schedule_text) = text.cut('/')
-  taps = tap_text.split(',').map(digits => parse_tap(digits))
+  taps = parse_taps(tap_text)
   some(rows) = schedule_text else return Code(taps, taps.map(_ => [true]))
   Code(taps, rows.split(',').map(row => parse_bits(row) else fail Mistake.not_binary))
 }
 
-fn parse_tap(digits: Str) -> u32 {
+// The patterns only have to fit once their padding is gone. A table that pads them to whole octal
+// digits writes a window of 31 or 32 bits in 33.
+fn parse_taps(text: Str) -> List<u32> {
+  padded = text.split(',').map(digits => parse_tap(digits))
+  padding = padded.map(tap => tap.trailing_zeros()).min() else panic("a split has a part")
+  padded.map(tap => u32.of(tap >> padding) else fail Mistake.too_long)
+}
+
+fn parse_tap(digits: Str) -> Int {
   if digits.is_empty() or not digits.bytes.all(c => c is '0'..='7') { fail Mistake.not_octal }
   number = digits.parse_digits(8) else fail Mistake.too_long
-  u32.of(number) else fail Mistake.too_long
+  if number == 0 { fail Mistake.no_taps }
+  number
 }
 
 // Writes the code as `parse` reads it.

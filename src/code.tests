@@ -72,7 +72,7 @@ test "any code is read as it's written, and with its taps padded to as many as 6
 test "each mistake is named" {
   expect Code.parse(each("", "7,", "7,8", "+7,5", "7, 5", "/1")) fails :not_octal
   expect Code.parse(each("40000000000,1", "7777777777777777777777777")) fails :too_long
-  expect Code.parse("7,0") fails :no_taps
+  expect Code.parse(each("7,0", "0", "0,0")) fails :no_taps
   expect Code.parse(each("7,5/", "7,5/1,", "7,5/12,11", "7,5/1,1/1")) fails :not_binary
   expect Code.parse("7,5/11") fails :wrong_row_count
   expect Code.parse("7,5/11,1") fails :uneven_rows
