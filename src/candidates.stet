@@ -39,3 +39,8 @@ test "a candidate may have a name and a comment" {
     ..,
   }
 }
+
+test "a name of only spaces is blank, whatever kind they are" {
+  space = each("\u{a0}", "\u{200b}", "\u{3000}", "\u{feff}")
+  expect parse("{space}=7,5") fails BadCandidate { .. }
+}
