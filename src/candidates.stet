@@ -17,7 +17,7 @@ pub fn parse(text: Str) -> Candidate {
   }
 
   // A name goes into the report as it is, so it mustn't be able to redraw a terminal.
-  if name.is_empty() or name.chars.any(c => c.is_unsafe_to_print() or c is '\t' | '\n') {
+  if name.is_blank() or name.chars.any(c => c.is_unsafe_to_print() or c is '\t' | '\n') {
     fail BadCandidate { text, problem: "a name can't be blank or have control characters" }
   }
 
