@@ -188,5 +188,10 @@ pub fn parse_bits(text: Str) -> List<Bool>? {
 }
 
 pub fn bits_text(bits: [Bool]) -> Text {
+  claim result.size == bits.size
+  claim every index, bit in bits {
+    result[index] == if bit { '1' } else { '0' }
+  }
+
   bits.map(bit => if bit { "1" } else { "0" }).join("")
 }

@@ -12,7 +12,7 @@ pub fn text(all_standings: [Standings]) -> Text {
 
 fn sections(standings: Standings) -> List<Text> {
   claim result.size == 1 + standings.ranked.size + standings.rejected.size
-  claim gives_advice(result[0], standings)
+  claim gives_advice(result[0], standings) and result[0] == summary(standings)
   claim every place, each in standings.ranked { result[1 + place] == weakest_case(each) }
 
   var all: List<Text> = [summary(standings)]
@@ -42,6 +42,27 @@ const alignments: List<Align> = [:right, :left, :right, :right, :right, :right, 
 
 fn summary(standings: Standings) -> Text {
   claim gives_advice(result, standings)
+  claim has_ending(result, unicode.format_table(table_rows(standings), alignments))
+
+  advice = if standings.ranked.first() is some(best) {
+    "use {title(best.name, best.profile.code)}"
+  } else {
+    "no code can be recommended"
+  }
+
+  "Rate {standings.rate}: {advice}\n\n{unicode.format_table(table_rows(standings), alignments)}"
+}
+
+fn table_rows(standings: Standings) -> List<List<Text>> {
+  claim result.size == 1 + standings.ranked.size + standings.rejected.size
+  claim every place in 0..standings.ranked.size {
+    result[1 + place] == ranked_row(standings, place)
+  }
+
+  claim every index, each in standings.rejected {
+    row = result[1 + standings.ranked.size + index]
+    row.size == 8 and row[1] == each.name and row[7] == "rejected: catastrophic"
+  }
 
   var rows: List<List<Text>> = [headings]
   for place in 0..standings.ranked.size { rows.push(ranked_row(standings, place)) }
@@ -58,13 +79,7 @@ fn summary(standings: Standings) -> Text {
     ])
   }
 
-  advice = if standings.ranked.first() is some(best) {
-    "use {title(best.name, best.profile.code)}"
-  } else {
-    "no code can be recommended"
-  }
-
-  "Rate {standings.rate}: {advice}\n\n{unicode.format_table(rows, alignments)}"
+  rows
 }
 
 fn ranked_row(standings: Standings, place: Int) -> List<Text> {
@@ -125,8 +140,11 @@ spec fn shows_case(text: [u8], contender: Contender) -> Bool {
   sent = profile.code.encode(profile.example)
   ending = "  input   {bits_text(profile.example)}\n  sends   {bits_text(sent)}\n"
   ("{heading}\n".bytes.is_prefix_of(text) or "{heading},".bytes.is_prefix_of(text))
-    and text.size >= ending.size
-    and text[text.size - ending.size..] == ending.bytes
+    and has_ending(text, ending)
+}
+
+spec fn has_ending(text: [u8], ending: [u8]) -> Bool {
+  text.size >= ending.size and text[text.size - ending.size..] == ending
 }
 
 fn labeled(label: Str, numbers: [Int]) -> List<Text> {
