@@ -80,6 +80,56 @@ pub fn detours_by_weight(code: Code, max_weight: Int) -> List<(Int, Int)> {
   totals
 }
 
+// Returns the endless sum of errors(w) × e^(-wy), per message bit. It removes the places one at a
+// time, and joins each path into one to each path out of it.
+pub fn errors_per_bit(code: Code, y: F64) -> F64 {
+  places = reachable(code, at_rest(code, 0), code.taps.size)
+    .keys()
+    .filter(place => place.remembered.has(true))
+  rest = places.size
+  var between = List.filled(rest + 1, List.filled(rest + 1, Worth {}))
+  columns = List.filled_by(code.schedule[0].size, column => at_rest(code, column))
+  for index, place in places + columns {
+    for bit in [false, true] {
+      if index >= rest and not bit { continue }
+      (next, weight) = step(code, place, bit)
+      paths = (-F64(weight) * y).exp()
+      between[min(index, rest)][places.find(next) else rest].add(Worth {
+        paths,
+        errors: if bit { paths } else { 0.0 },
+      })
+    }
+  }
+
+  for gone in 0..rest {
+    once = between[gone][gone]
+    if once.paths >= 1.0 { return F64.infinity() }
+    loops = Worth {
+      paths: 1.0 / (1.0 - once.paths),
+      errors: once.errors / (1.0 - once.paths).powi(2),
+    }
+
+    for from in gone + 1..=rest {
+      into = between[from][gone].then(loops)
+      for to in gone + 1..=rest { between[from][to].add(into.then(between[gone][to])) }
+    }
+  }
+
+  between[rest][rest].errors / F64(columns.size)
+}
+
+// The total of e^(-wy) over a set of paths, counting each once, and once for each 1 in its message.
+data Worth { paths: F64 = 0.0, errors: F64 = 0.0 }
+
+fn Worth.add(edit self, other: Worth) {
+  @paths += other.paths
+  @errors += other.errors
+}
+
+fn Worth.then(self, next: Worth) -> Worth {
+  Worth { paths: @paths * next.paths, errors: @errors * next.paths + @paths * next.errors }
+}
+
 // Returns a code with up to three outputs and four columns, which omits about a third of its bits.
 pub fn random_code(edit rng: random.Rng, longest_window: Int) -> Code {
   window = 1 + rng.below(longest_window)
