@@ -80,6 +80,18 @@ pub fn detours_by_weight(code: Code, max_weight: Int) -> List<(Int, Int)> {
   totals
 }
 
+// Returns the bound on the bit error rate, at an Eb/N0 in hundredths of a dB.
+pub fn bound(code: Code, level: Int) -> F64 {
+  var distance = 1
+  while detours_by_weight(code, distance)[distance].0 == 0 { distance += 1 }
+  sent = code.schedule.sum(row => row.count(is_sent => is_sent))
+  y = F64(code.schedule[0].size) / F64(sent) * 10.0.pow(F64(level) / 100.0 / 10.0)
+  dy = F64(distance) * y
+  gaussian_tail((2.0 * dy).sqrt()) * dy.exp() * errors_per_bit(code, y)
+}
+
+fn gaussian_tail(x: F64) -> F64 { (x / 2.0.sqrt()).erfc() / 2.0 }
+
 // Returns the endless sum of errors(w) × e^(-wy), per message bit. It removes the places one at a
 // time, and joins each path into one to each path out of it.
 pub fn errors_per_bit(code: Code, y: F64) -> F64 {
