@@ -2,9 +2,12 @@
 import cli
 import io
 import system
+import ./budget { Budget }
+import ./budget_report
 import ./candidates { BadCandidate }
 import ./code { Code, Window, bits_text, parse_bits }
 import ./family { Family }
+import ./goal { Goal }
 import ./layer { TooManyPaths }
 import ./measure { WeightCount }
 import ./ranking { Candidate }
@@ -21,6 +24,7 @@ type Command =
 data RankOptions {
   files: List<cli.FileOrDash>,  // read more codes from this file, one on each line
   weights: WeightCount?,  // count N weights from the distance up (by default 5, or fewer if costly)
+  ber: Text?,  // add the Eb/N0 that each code needs for this bit error rate, such as 1e-5
 }
 
 data SearchOptions {
@@ -29,17 +33,22 @@ data SearchOptions {
   outputs: Int?,  // with --window, use N tap patterns (the fewest that the rate allows by default)
   taps: List<Text>,  // keep these taps, and find only a schedule
   weights: WeightCount?,  // count N weights from the distance up (by default 5, or fewer if costly)
+  ber: Text?,  // add the Eb/N0 that each code needs for this bit error rate, such as 1e-5
 }
 
 Command is cli.Cli
-RankOptions is cli.Cli { files as "-f --file FILE", weights as "-w --weights N" }
+
+RankOptions is cli.Cli {
+  files as "-f --file FILE", weights as "-w --weights N", ber as "--ber P"
+}
 
 SearchOptions is cli.Cli {
   rate as "-r --rate RATE",
   window as "-k --window K",
   outputs as "-n --outputs N",
   taps as "-t --taps TAPS",
-  weights as "-w --weights N"
+  weights as "-w --weights N",
+  ber as "--ber P"
 }
 
 // The command can't do what it was asked to.
@@ -56,10 +65,11 @@ fn run(command: Command) -> Outcome {
 }
 
 fn run_rank(codes: [Text], options: RankOptions) -> Outcome {
+  wanted = goal.parse(options.ber)
   var all = codes.map(text => candidates.parse(text))
   for file in options.files { all.append(read_candidates(file)) }
   if all.is_empty() { fail Refusal { message: "there are no codes to rank" } }
-  compare(all, options.weights)
+  compare(all, options.weights, wanted)
 }
 
 fn read_candidates(file: cli.FileOrDash) -> List<Candidate> {
@@ -82,6 +92,7 @@ fn read_candidates(file: cli.FileOrDash) -> List<Candidate> {
 }
 
 fn run_search(options: SearchOptions) -> Outcome {
+  wanted = goal.parse(options.ber)
   var winners = List<Candidate>()
   for each in families(options) {
     champion = search.best(each) else continue
@@ -98,7 +109,7 @@ fn run_search(options: SearchOptions) -> Outcome {
     return Outcome { output: "Every code in that family is catastrophic.\n", exit_code: 1 }
   }
 
-  compare(winners, options.weights)
+  compare(winners, options.weights, wanted)
 }
 
 fn families(options: SearchOptions) -> List<Family> {
@@ -119,10 +130,12 @@ fn families(options: SearchOptions) -> List<Family> {
   })
 }
 
-fn compare(all: [Candidate], weights: WeightCount?) -> Outcome {
+fn compare(all: [Candidate], weights: WeightCount?, wanted: Goal?) -> Outcome {
   claim if succeeds {
     any ranking.rank(given) returned standings {
-      given == all and result.output == report.text(standings)
+      given == all
+        and report.text(standings).bytes.is_prefix_of(result.output)
+        and (wanted is not none or result.output == report.text(standings))
     }
   }
 
@@ -134,7 +147,13 @@ fn compare(all: [Candidate], weights: WeightCount?) -> Outcome {
 
   standings = ranking.rank(all, weights)
   is_any_sound = standings.any(each => not each.ranked.is_empty())
-  Outcome { output: report.text(standings), exit_code: if is_any_sound { 0 } else { 1 } }
+  var output = report.text(standings)
+  if wanted is some(asked) {
+    budgets = standings.map(each => Budget(each, asked))
+    output.add("\n{budget_report.text(budgets, asked)}")
+  }
+
+  Outcome { output, exit_code: if is_any_sound { 0 } else { 1 } }
 }
 
 fn run_encode(notation: Str, bits: Str) -> Outcome {
@@ -150,6 +169,7 @@ fn main() -> u8 {
       Refusal(refusal) => refusal.message
       BadCandidate(bad) => "{bad}"
       family.Mistake(mistake) => mistake.message
+      goal.Mistake(mistake) => mistake.message
       io.Error(error) => "{error}"
       TooManyPaths(_) => "there are too many paths to count exactly, so ask for fewer --weights"
     }

@@ -229,3 +229,63 @@ test "search refuses a family that makes no sense" with scenarios {
     expect run_command("search -k 33").exit_code == 2
   })
 }
+
+// Returns the run's budget and its exit code, once it's seen that the report is as it is without
+// one.
+fn budget_of(command: Str, options: Str) -> (Text, Int) {
+  outcome = run_command("{command} {options}")
+  budget = outcome.stdout.strip_prefix("{run_command(command).stdout}\n")
+    else panic("the report has changed: {outcome.stderr}")
+  (budget, outcome.exit_code)
+}
+
+test "--ber adds what each code needs, least first, whatever its rate" with scenarios {
+  expected = """
+    Budget for a bit error rate of 1e-5
+
+    code             rate  states    needs
+    voyager           1/2      64  4.20 dB
+    171,133/101,110   3/4      64  5.16 dB
+    163,135/111,100   3/4      64  5.20 dB
+    7,5               1/2       4  5.91 dB
+    6,5               1/2       4        -  rejected: catastrophic
+
+    """
+  with_tool(() => {
+    expect budget_of("rank voyager=171,133 7,5 6,5 163,135/111,100 171,133/101,110", "--ber 1e-5")
+      == (expected, 0)
+  })
+}
+
+test "the size limit counts columns as they're written, and ties keep the report's order"
+    with scenarios {
+  expected = """
+    Budget for a bit error rate of 1E-5
+
+    code  rate  states    needs
+    b      1/2       1  9.59 dB
+    a      1/1       1  9.59 dB
+    over   1/2  262144        -  too large to bound
+    bad    1/2  524288        -  rejected: catastrophic
+    lost   2/1       1        -  rejected: catastrophic
+
+    """
+  codes = "bad=2000001,2000001 lost=1/10 a=1 over=1000001,1000003/11,11 b=1,1"
+  with_tool(() => {
+    expect budget_of("rank -w 1 {codes}", "--ber 2 --ber 1E-5") == (expected, 0)
+  })
+}
+
+test "a budget doesn't change what happens when every code is catastrophic" with scenarios {
+  with_tool(() => {
+    expect budget_of("rank 6,5", "--ber 0.01").1 == 1
+    expect run_command("search --taps 6,5 --ber 0.01") == run_command("search --taps 6,5")
+  })
+}
+
+test "a bad --ber is refused, even by a search that would find nothing" with scenarios {
+  with_tool(() => {
+    expect run_command("{each("rank 7,5", "search --taps 6,5")} --ber {each("0.02", "-1e-5", "x")}")
+      == refused("--ber takes a bit error rate from 1e-15 to 0.01, written like 0.00001 or 2.5e-7")
+  })
+}

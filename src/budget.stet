@@ -1,0 +1,51 @@
+// Works out each code's link budget.
+import parallel
+import ./bound { Bound, Decibels }
+import ./code { Code, Rate }
+import ./goal { Goal }
+import ./ranking { Standings }
+
+// A bound has to visit every state in every column.
+const max_nodes = 262_144
+
+pub data Figures { needs: Decibels }
+pub type Outlook = bounded(Figures) | too_large | catastrophic
+pub data Entry { name: Text, code: Code, outlook: Outlook }
+
+// The codes of one rate, in the report's order.
+pub data Budget { rate: Rate, entries: List<Entry> }
+
+pub fn Budget.new(standings: Standings, goal: Goal) -> Budget {
+  ranked = parallel.map(standings.ranked, each => {
+    Entry {
+      name: each.name,
+      code: each.profile.code,
+      outlook: outlook(each.profile.code, each.profile.closest.weight, goal),
+    }
+  })
+
+  rejected = standings.rejected.map(each => {
+    Entry { name: each.name, code: each.code, outlook: :catastrophic }
+  })
+
+  Budget { rate: standings.rate, entries: ranked + rejected }
+}
+
+fn outlook(code: Code, distance: Int, goal: Goal) -> Outlook {
+  if code.period() > max_nodes / code.states() { return :too_large }
+  bound = Bound(code, distance)
+  :bounded(Figures { needs: bound.needs(goal.target) })
+}
+
+// Returns the codes of every rate in the table's order. Those that tie keep the report's.
+pub fn by_needs(budgets: [Budget]) -> List<Entry> {
+  budgets.flat_map(budget => budget.entries).sorted_by(entry => entry.outlook.sort_key())
+}
+
+fn Outlook.sort_key(self) -> (Int, Int) {
+  match self {
+    :bounded(figures) => (0, figures.needs.units)
+    :too_large => (1, 0)
+    :catastrophic => (2, 0)
+  }
+}
