@@ -8,7 +8,11 @@ import ./ranking { Standings }
 // A bound has to visit every state in every column.
 const max_nodes = 262_144
 
-pub data Figures { needs: Decibels }
+pub data Figures { needs: Decibels, link: Link? }
+
+// How a code does at the link's Eb/N0, if that was given.
+pub data Link { margin: Decibels, bound: F64 }
+
 pub type Outlook = bounded(Figures) | too_large | catastrophic
 pub data Entry { name: Text, code: Code, outlook: Outlook }
 
@@ -34,7 +38,13 @@ pub fn Budget.new(standings: Standings, goal: Goal) -> Budget {
 fn outlook(code: Code, distance: Int, goal: Goal) -> Outlook {
   if code.period() > max_nodes / code.states() { return :too_large }
   bound = Bound(code, distance)
-  :bounded(Figures { needs: bound.needs(goal.target) })
+  needs = bound.needs(goal.target)
+  link = goal.ebn0.map(level => Link { margin: level - needs, bound: bound.at(level) })
+  :bounded(Figures { needs, link })
+}
+
+pub fn Entry.is_enough(self) -> Bool {
+  @outlook is :bounded(figures) and figures.link is some(link) and link.margin >= 0
 }
 
 // Returns the codes of every rate in the table's order. Those that tie keep the report's.

@@ -1,22 +1,58 @@
 // Writes the budget as text.
 import unicode { Align }
+import ./bound { max_useful }
 import ./budget { Budget, Entry, by_needs }
 import ./goal { Goal }
 
 pub fn text(budgets: [Budget], goal: Goal) -> Text {
-  headings: List<Text> = ["code", "rate", "states", "needs"]
-  rows = [headings] + by_needs(budgets).map(entry => row(entry))
+  var title = "Budget for a bit error rate of {goal.typed}"
+  var headings: List<Text> = ["code", "rate", "states", "needs"]
+  if goal.ebn0 is some(level) {
+    title.add(" at {level} dB")
+    headings.append(["margin", "bound"])
+  }
+
+  rows = [headings] + by_needs(budgets).map(entry => row(entry, goal))
   alignments = [Align.left] + List.filled(headings.size - 1, Align.right)
-  "Budget for a bit error rate of {goal.typed}\n\n{unicode.format_table(rows, alignments)}"
+  "{title}\n\n{unicode.format_table(rows, alignments)}"
 }
 
-fn row(entry: Entry) -> List<Text> {
+fn row(entry: Entry, goal: Goal) -> List<Text> {
   var cells: List<Text> = [entry.name, "{entry.code.rate()}", "{entry.code.states()}"]
+  dashes: List<Text> = if goal.ebn0 is none { ["-"] } else { ["-", "-", "-"] }
   match entry.outlook {
-    :bounded(figures) => cells.push("{figures.needs} dB")
-    :too_large => cells.append(["-", "too large to bound"])
-    :catastrophic => cells.append(["-", "rejected: catastrophic"])
+    :bounded(figures) => {
+      cells.push("{figures.needs} dB")
+      if figures.link is some(link) { cells.append(["{link.margin} dB", bound_text(link.bound)]) }
+      if entry.is_enough() { cells.push("enough") }
+    }
+    :too_large => cells.append(dashes + ["too large to bound"])
+    :catastrophic => cells.append(dashes + ["rejected: catastrophic"])
   }
 
   cells
+}
+
+// Rounds up to two figures.
+fn bound_text(bound: F64) -> Text {
+  if not (bound <= max_useful) { return "-" }
+  if bound < 1e-30 { return "<1e-30" }
+  var power = -30
+  while F64.from_decimal(99, power - 1) < bound { power += 1 }
+  var tenths = 10
+  while F64.from_decimal(tenths, power - 1) < bound { tenths += 1 }
+  "{tenths / 10}.{tenths % 10}e{power}"
+}
+
+test bound_text {
+  9.61e-6        => "9.7e-6"
+  9.7e-6         => "9.7e-6"
+  9.700_001e-6   => "9.8e-6"
+  9.91e-6        => "1.0e-5"
+  1.001e-5       => "1.1e-5"
+  0.5            => "5.0e-1"
+  0.500_001      => "-"
+  F64.infinity() => "-"
+  1e-30          => "1.0e-30"
+  9.99e-31       => "<1e-30"
 }

@@ -25,6 +25,7 @@ data RankOptions {
   files: List<cli.FileOrDash>,  // read more codes from this file, one on each line
   weights: WeightCount?,  // count N weights from the distance up (by default 5, or fewer if costly)
   ber: Text?,  // add the Eb/N0 that each code needs for this bit error rate, such as 1e-5
+  ebn0: Text?,  // with --ber, add each code's margin and bound at this Eb/N0
 }
 
 data SearchOptions {
@@ -34,12 +35,13 @@ data SearchOptions {
   taps: List<Text>,  // keep these taps, and find only a schedule
   weights: WeightCount?,  // count N weights from the distance up (by default 5, or fewer if costly)
   ber: Text?,  // add the Eb/N0 that each code needs for this bit error rate, such as 1e-5
+  ebn0: Text?,  // with --ber, add each code's margin and bound at this Eb/N0
 }
 
 Command is cli.Cli
 
 RankOptions is cli.Cli {
-  files as "-f --file FILE", weights as "-w --weights N", ber as "--ber P"
+  files as "-f --file FILE", weights as "-w --weights N", ber as "--ber P", ebn0 as "--ebn0 DB"
 }
 
 SearchOptions is cli.Cli {
@@ -48,7 +50,8 @@ SearchOptions is cli.Cli {
   outputs as "-n --outputs N",
   taps as "-t --taps TAPS",
   weights as "-w --weights N",
-  ber as "--ber P"
+  ber as "--ber P",
+  ebn0 as "--ebn0 DB"
 }
 
 // The command can't do what it was asked to.
@@ -65,7 +68,7 @@ fn run(command: Command) -> Outcome {
 }
 
 fn run_rank(codes: [Text], options: RankOptions) -> Outcome {
-  wanted = goal.parse(options.ber)
+  wanted = goal.parse(options.ber, options.ebn0)
   var all = codes.map(text => candidates.parse(text))
   for file in options.files { all.append(read_candidates(file)) }
   if all.is_empty() { fail Refusal { message: "there are no codes to rank" } }
@@ -92,7 +95,7 @@ fn read_candidates(file: cli.FileOrDash) -> List<Candidate> {
 }
 
 fn run_search(options: SearchOptions) -> Outcome {
-  wanted = goal.parse(options.ber)
+  wanted = goal.parse(options.ber, options.ebn0)
   var winners = List<Candidate>()
   for each in families(options) {
     champion = search.best(each) else continue

@@ -289,3 +289,30 @@ test "a bad --ber is refused, even by a search that would find nothing" with sce
       == refused("--ber takes a bit error rate from 1e-15 to 0.01, written like 0.00001 or 2.5e-7")
   })
 }
+
+test "a bad --ebn0 is refused, and so is one with no --ber" with scenarios {
+  command = each("rank 171,133", "search --window 3", "search --taps 6,5")
+  with_tool(() => {
+    expect run_command("{command} --ebn0 4.5") == refused("--ebn0 requires --ber")
+    for level in ["4.125", "-1", "60.01"] {
+      expect run_command("{command} --ber 1e-5 --ebn0 {level}")
+        == refused("--ebn0 takes a number of dB from 0 to 60, with two decimals at most")
+    }
+  })
+}
+
+test "--ebn0 adds each code's margin and bound, and marks those that are enough" with scenarios {
+  expected = """
+    Budget for a bit error rate of 1e-5 at 5.20 dB
+
+    code             rate  states    needs    margin   bound
+    163,135/111,100   3/4      64  5.20 dB   0.00 dB  9.7e-6  enough
+    7,5               1/2       4  5.91 dB  -0.71 dB  6.2e-5
+    6,5               1/2       4        -         -       -  rejected: catastrophic
+
+    """
+  with_tool(() => {
+    expect budget_of("rank 6,5 7,5 163,135/111,100", "--ber 1e-5 --ebn0 5.2").0
+      .starts_with(expected)
+  })
+}
