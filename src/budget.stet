@@ -47,6 +47,11 @@ pub fn Entry.is_enough(self) -> Bool {
   @outlook is :bounded(figures) and figures.link is some(link) and link.margin >= 0
 }
 
+// Of codes with the same number of states, it returns the higher ranked.
+pub fn Budget.smallest_enough(self) -> Entry? {
+  @entries.filter(entry => entry.is_enough()).min_by(entry => entry.code.states())
+}
+
 // Returns the codes of every rate in the table's order. Those that tie keep the report's.
 pub fn by_needs(budgets: [Budget]) -> List<Entry> {
   budgets.flat_map(budget => budget.entries).sorted_by(entry => entry.outlook.sort_key())

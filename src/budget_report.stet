@@ -3,8 +3,20 @@ import unicode { Align }
 import ./bound { max_useful }
 import ./budget { Budget, Entry, by_needs }
 import ./goal { Goal }
+import ./report
 
 pub fn text(budgets: [Budget], goal: Goal) -> Text {
+  if goal.ebn0 is none { return summary(budgets, goal) }
+  "{summary(budgets, goal)}\n{budgets.map(budget => closing_line(budget)).join("")}"
+}
+
+fn closing_line(budget: Budget) -> Text {
+  smallest =
+    budget.smallest_enough() else return "At rate {budget.rate}, none is shown to be enough\n"
+  "At rate {budget.rate}, the smallest that is enough is {report.title(smallest.name, smallest.code)}\n"
+}
+
+fn summary(budgets: [Budget], goal: Goal) -> Text {
   var title = "Budget for a bit error rate of {goal.typed}"
   var headings: List<Text> = ["code", "rate", "states", "needs"]
   if goal.ebn0 is some(level) {

@@ -142,21 +142,24 @@ fn compare(all: [Candidate], weights: WeightCount?, wanted: Goal?) -> Outcome {
     }
   }
 
-  claim if succeeds {
+  claim if succeeds and wanted?.ebn0 is none {
     any ranking.rank(_) returned standings {
       (result.exit_code == 0) == standings.any(each => each.ranked.size > 0)
     }
   }
 
   standings = ranking.rank(all, weights)
-  is_any_sound = standings.any(each => not each.ranked.is_empty())
   var output = report.text(standings)
+  var is_any_fit = standings.any(each => not each.ranked.is_empty())
   if wanted is some(asked) {
     budgets = standings.map(each => Budget(each, asked))
     output.add("\n{budget_report.text(budgets, asked)}")
+    if asked.ebn0 is not none {
+      is_any_fit = budgets.any(each => each.entries.any(entry => entry.is_enough()))
+    }
   }
 
-  Outcome { output, exit_code: if is_any_sound { 0 } else { 1 } }
+  Outcome { output, exit_code: if is_any_fit { 0 } else { 1 } }
 }
 
 fn run_encode(notation: Str, bits: Str) -> Outcome {

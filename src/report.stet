@@ -164,7 +164,7 @@ fn runaway_case(reject: Reject) -> Text {
   text
 }
 
-fn title(name: Str, code: Code) -> Text {
+pub fn title(name: Str, code: Code) -> Text {
   notation = code.notation()
   if name == notation { notation } else { "{name} ({notation})" }
 }
