@@ -37,7 +37,9 @@ pub fn Budget.new(standings: Standings, goal: Goal) -> Budget {
 
 fn outlook(code: Code, distance: Int, goal: Goal) -> Outlook {
   if code.period() > max_nodes / code.states() { return :too_large }
-  bound = Bound(code, distance)
+
+  // A doubled schedule has the same true bound, but its sum would be rounded differently.
+  bound = Bound(code.undoubled(), distance)
   needs = bound.needs(goal.target)
   link = goal.ebn0.map(level => Link { margin: level - needs, bound: bound.at(level) })
   :bounded(Figures { needs, link })

@@ -29,3 +29,15 @@ test "a code is enough just if the model's whole sum meets the target" (seed: u3
     }
   }
 }
+
+test "a code's figures are the same to the last bit, with any weights, rivals or doubled schedule" (
+  seed: u32,
+) {
+  var rng = random.new(seed)
+  goal = random_goal(edit rng)
+  code = model.random_code(edit rng, 4)
+  twice = Code(code.taps, code.schedule.map(row => row + row))
+  alone = budgets_of([code], 1, goal)[0].entries[0].outlook
+  entries = by_needs(budgets_of([code, twice, model.random_code(edit rng, 4)], 3, goal))
+  expect entries.filter(entry => entry.name != "2").map(entry => entry.outlook) == [alone, alone]
+}

@@ -92,6 +92,17 @@ pub fn Code.notation(self) -> Text {
 // The number of message bits after which the schedule repeats.
 pub fn Code.period(self) -> Int { @schedule[0].size }
 
+// Returns the same code, with its schedule halved for as long as that's one schedule written twice.
+pub fn Code.undoubled(self) -> Code {
+  half = @period() / 2
+  if @schedule.any(row => row[..half] != row[half..]) { return self }
+  Code {
+    taps: copy @taps,
+    schedule: @schedule.map(row => copy row[..half]),
+    window: @window,
+  }.undoubled()
+}
+
 // Returns the rate in lowest terms.
 pub fn Code.rate(self) -> Rate {
   claim result.message >= 1

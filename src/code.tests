@@ -78,3 +78,11 @@ test "each mistake is named" {
   expect Code.parse("7,5/11,1") fails :uneven_rows
   expect Code.parse("7,5/00,00") fails :sends_nothing
 }
+
+test "a schedule that's written twice is halved, and no other is" {
+  expect Code.parse(each("7,5/110,101", "7,5/110110,101101")).undoubled()
+    == Code.parse("7,5/110,101")
+  expect Code.parse("7,5/1111,1111").undoubled() == Code.parse("7,5")
+  code = Code.parse(each("7,5", "7,5/1111,1011", "7,5/101,101"))
+  expect code.undoubled() == code
+}
