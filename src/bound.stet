@@ -45,14 +45,22 @@ const hopeless: Decibels = -2
 
 // Returns the least level at which the bound is at most the target, which is from 1e-15 to 0.01.
 pub fn Bound.needs(self, target: F64) -> Decibels {
-  // The bound falls as the level rises. It meets the target at `enough`, and not at `short`.
+  claim @at(result) <= target
+  claim result - 0.01 == hopeless or not (@at(result - 0.01) <= target)
+
+  // The bound falls as the level rises.
   var short = hopeless, enough: Decibels = 8
   while not (@at(enough) <= target) {
+    invariant short < enough and (short == hopeless or not (@at(short) <= target))
+
     short = enough
     enough += 10
   }
 
   while enough - short > 0.01 {
+    invariant short < enough and (short == hopeless or not (@at(short) <= target))
+    invariant @at(enough) <= target
+
     middle = short + (enough - short).div(2, :down)
     if @at(middle) <= target { enough = middle } else { short = middle }
   }

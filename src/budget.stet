@@ -4,6 +4,7 @@ import ./bound { Bound, Decibels }
 import ./code { Code, Rate }
 import ./goal { Goal }
 import ./ranking { Standings }
+import ./silence { is_safe }
 
 // A bound has to visit every state in every column.
 const max_nodes = 262_144
@@ -14,12 +15,31 @@ pub data Figures { needs: Decibels, link: Link? }
 pub data Link { margin: Decibels, bound: F64 }
 
 pub type Outlook = bounded(Figures) | too_large | catastrophic
-pub data Entry { name: Text, code: Code, outlook: Outlook }
+
+pub type Entry { pub readonly name: Text, pub readonly code: Code, pub readonly outlook: Outlook }
+  // So a catastrophic code has no figures, and no other is marked as one.
+  claim (@outlook is :catastrophic) == not is_safe(@code)
 
 // The codes of one rate, in the report's order.
 pub data Budget { rate: Rate, entries: List<Entry> }
 
 pub fn Budget.new(standings: Standings, goal: Goal) -> Budget {
+  claim result.rate == standings.rate
+  claim result.entries.size == standings.ranked.size + standings.rejected.size
+
+  // Nothing but a code and its distance goes into its figures.
+  claim every place, each in standings.ranked {
+    entry = result.entries[place]
+    entry.name == each.name
+      and entry.code == each.profile.code
+      and identical(entry.outlook, outlook(each.profile.code, each.profile.closest.weight, goal))
+  }
+
+  claim every index, each in standings.rejected {
+    entry = result.entries[standings.ranked.size + index]
+    entry.name == each.name and entry.code == each.code and entry.outlook is :catastrophic
+  }
+
   ranked = parallel.map(standings.ranked, each => {
     Entry {
       name: each.name,
@@ -36,6 +56,10 @@ pub fn Budget.new(standings: Standings, goal: Goal) -> Budget {
 }
 
 fn outlook(code: Code, distance: Int, goal: Goal) -> Outlook {
+  claim result is not :catastrophic
+  claim (result is :too_large) == (code.states() * code.period() > 262_144)
+  claim if result is :bounded(figures) { figures.are_of(Bound(code.undoubled(), distance), goal) }
+
   if code.period() > max_nodes / code.states() { return :too_large }
 
   // A doubled schedule has the same true bound, but its sum would be rounded differently.
@@ -45,18 +69,65 @@ fn outlook(code: Code, distance: Int, goal: Goal) -> Outlook {
   :bounded(Figures { needs, link })
 }
 
+spec fn Figures.are_of(self, bound: Bound, goal: Goal) -> Bool {
+  bound.at(@needs) <= goal.target
+    and if goal.ebn0 is some(level) {
+      @link is some(link)
+        and link.margin == level - @needs
+        and identical(link.bound, bound.at(level))
+    } else {
+      @link is none
+    }
+}
+
 pub fn Entry.is_enough(self) -> Bool {
+  claim if result { is_safe(@code) }
+
   @outlook is :bounded(figures) and figures.link is some(link) and link.margin >= 0
+}
+
+// A code is called enough just if the link's level is at least one at which its bound meets the
+// target.
+pub proof fn enough_meets_the_target(entry: Entry, bound: Bound, goal: Goal) {
+  require entry.outlook is :bounded(figures) and figures.are_of(bound, goal)
+  claim if entry.outlook is :bounded(figures) {
+    bound.at(figures.needs) <= goal.target
+      and entry.is_enough() == (goal.ebn0 is some(level) and level >= figures.needs)
+  }
 }
 
 // Of codes with the same number of states, it returns the higher ranked.
 pub fn Budget.smallest_enough(self) -> Entry? {
+  claim (result is none) == every entry in @entries { not entry.is_enough() }
+  claim if result is some(chosen) {
+    chosen.is_enough() and any entry in @entries { identical(entry, chosen) }
+  }
+
+  claim if result is some(chosen) {
+    every entry in @entries {
+      if entry.is_enough() { chosen.code.states() <= entry.code.states() }
+    }
+  }
+
   @entries.filter(entry => entry.is_enough()).min_by(entry => entry.code.states())
 }
 
 // Returns the codes of every rate in the table's order. Those that tie keep the report's.
 pub fn by_needs(budgets: [Budget]) -> List<Entry> {
+  claim is_permutation(result, budgets.flat_map(budget => budget.entries))
+  claim every i in 0..result.size {
+    every j in 0..i { result[j].outlook.may_precede(result[i].outlook) }
+  }
+
   budgets.flat_map(budget => budget.entries).sorted_by(entry => entry.outlook.sort_key())
+}
+
+spec fn Outlook.may_precede(self, later: Outlook) -> Bool {
+  match later {
+    :bounded(theirs) => self is :bounded(own) and own.needs <= theirs.needs
+    :too_large => self is not :catastrophic
+    :catastrophic => true
+  }
 }
 
 fn Outlook.sort_key(self) -> (Int, Int) {

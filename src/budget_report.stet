@@ -30,6 +30,19 @@ fn summary(budgets: [Budget], goal: Goal) -> Text {
 }
 
 fn row(entry: Entry, goal: Goal) -> List<Text> {
+  claim result.size >= 4 and result[0] == entry.name
+  claim (result.size == 7 and result[6] == "enough") == entry.is_enough()
+  claim if entry.outlook is :bounded(figures) {
+    result[3] == "{figures.needs} dB"
+      and if figures.link is some(link) {
+        result.size >= 6 and result[4] == "{link.margin} dB" and result[5] == bound_text(link.bound)
+      }
+  } else {
+    every cell in result[3..result.size - 1] { cell == "-" }
+  }
+
+  claim if entry.outlook is :catastrophic { result[result.size - 1] == "rejected: catastrophic" }
+
   var cells: List<Text> = [entry.name, "{entry.code.rate()}", "{entry.code.states()}"]
   dashes: List<Text> = if goal.ebn0 is none { ["-"] } else { ["-", "-", "-"] }
   match entry.outlook {
@@ -45,15 +58,23 @@ fn row(entry: Entry, goal: Goal) -> List<Text> {
   cells
 }
 
-// Rounds up to two figures.
 fn bound_text(bound: F64) -> Text {
   if not (bound <= max_useful) { return "-" }
   if bound < 1e-30 { return "<1e-30" }
+  (tenths, power) = rounded_up(bound)
+  "{tenths / 10}.{tenths % 10}e{power}"
+}
+
+// Returns the two figures of a number from 1e-30 up, and the power of ten that the first stands
+// for.
+fn rounded_up(bound: F64) -> (Int, Int) {
+  claim 10 <= result.0 <= 99 and not (F64.from_decimal(result.0, result.1 - 1) < bound)
+
   var power = -30
   while F64.from_decimal(99, power - 1) < bound { power += 1 }
   var tenths = 10
   while F64.from_decimal(tenths, power - 1) < bound { tenths += 1 }
-  "{tenths / 10}.{tenths % 10}e{power}"
+  (tenths, power)
 }
 
 test bound_text {

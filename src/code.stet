@@ -94,6 +94,8 @@ pub fn Code.period(self) -> Int { @schedule[0].size }
 
 // Returns the same code, with its schedule halved for as long as that's one schedule written twice.
 pub fn Code.undoubled(self) -> Code {
+  decreases @period()
+
   half = @period() / 2
   if @schedule.any(row => row[..half] != row[half..]) { return self }
   Code {
@@ -101,6 +103,12 @@ pub fn Code.undoubled(self) -> Code {
     schedule: @schedule.map(row => copy row[..half]),
     window: @window,
   }.undoubled()
+}
+
+pub proof fn doubling_is_undone(once: Code, twice: Code) {
+  require twice.taps == once.taps and twice.window == once.window
+  require every output, row in once.schedule { twice.schedule[output] == row + row }
+  claim twice.undoubled() == once.undoubled()
 }
 
 // Returns the rate in lowest terms.

@@ -148,6 +148,16 @@ fn compare(all: [Candidate], weights: WeightCount?, wanted: Goal?) -> Outcome {
     }
   }
 
+  claim if succeeds and wanted is some(asked) {
+    any ranking.rank(_) returned standings {
+      budgets = standings.map(each => Budget(each, asked))
+      result.output == "{report.text(standings)}\n{budget_report.text(budgets, asked)}"
+        and if asked.ebn0 is not none {
+          (result.exit_code == 0) == budgets.any(each => each.smallest_enough() is not none)
+        }
+    }
+  }
+
   standings = ranking.rank(all, weights)
   var output = report.text(standings)
   var is_any_fit = standings.any(each => not each.ranked.is_empty())

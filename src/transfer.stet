@@ -75,21 +75,29 @@ pub fn Transfer.errors_per_bit(self, y: F64, ceiling: F64) -> F64 {
 type Equation { transfer: read Transfer, factors: List<F64>, ceiling: F64 }
 
 // Returns none if the detours are worth more than the ceiling.
-fn Equation.solve(self, source: [F64]) -> List<F64>? { @confirm(source, try @estimate(source)) }
+fn Equation.solve(self, source: [F64]) -> List<F64>? {
+  claim if result is some(values) { @is_closed(source, values) }
+
+  @confirm(source, try @estimate(source))
+}
 
 // Raises the values until the equation doesn't. A good estimate needs no raising.
 fn Equation.confirm(self, source: [F64], take values: List<F64>) -> List<F64>? {
+  claim if result is some(confirmed) { @is_closed(source, confirmed) }
+
   while @per_bit(values) <= @ceiling {
     swept = @swept(source, values)
-    if is_at_most(swept, values) { return values }
+    if every node, value in swept { value <= values[node] } { return values }
     for node, value in swept { values[node] = max(values[node], value * (1.0 + slack)) }
   }
 
   none
 }
 
-fn is_at_most(lower: [F64], upper: [F64]) -> Bool {
-  every node in 0..lower.size { lower[node] <= upper[node] }
+// Tests that a sweep raises none of the values.
+fn Equation.is_closed(self, source: [F64], values: [F64]) -> Bool {
+  swept = @swept(source, values)
+  every node in 0..values.size { swept[node] <= values[node] }
 }
 
 // Adds up a series in which each term is a sweep of the one before. Just short of the noise at
@@ -137,6 +145,8 @@ fn least_ratio(term: [F64], next: [F64]) -> F64 {
 
 // Applies the equation to each node in turn, using the new values of those before it.
 fn Equation.swept(self, source: [F64], start: [F64]) -> List<F64> {
+  claim result.size == start.size
+
   var values = copy start
   values[0] = source[0]
   for index, fork in @transfer.forks {
