@@ -9,7 +9,7 @@ pub type Decibels = Decimal(2)
 // A bound above this says nothing, since guessing does as well.
 pub const max_useful = 0.5
 
-// This outweighs the rounding in the formula's few steps. The ticket allows a thousand times more.
+// This outweighs the rounding in the formula's few steps. A bound may be a millionth too high.
 const caution = 1e-9
 
 pub type Bound { transfer: Transfer, rate: F64, distance: F64 }
