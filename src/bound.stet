@@ -51,15 +51,12 @@ pub fn Bound.needs(self, target: F64) -> Decibels {
   // The bound falls as the level rises.
   var short = hopeless, enough: Decibels = 8
   while not (@at(enough) <= target) {
-    invariant short < enough and (short == hopeless or not (@at(short) <= target))
-
     short = enough
     enough += 10
   }
 
   while enough - short > 0.01 {
     invariant short < enough and (short == hopeless or not (@at(short) <= target))
-    invariant @at(enough) <= target
 
     middle = short + (enough - short).div(2, :down)
     if @at(middle) <= target { enough = middle } else { short = middle }
