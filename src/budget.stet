@@ -70,7 +70,8 @@ fn outlook(code: Code, distance: Int, goal: Goal) -> Outlook {
 }
 
 spec fn Figures.are_of(self, bound: Bound, goal: Goal) -> Bool {
-  bound.at(@needs) <= goal.target
+  @needs == bound.needs(goal.target)
+    and bound.at(@needs) <= goal.target
     and if goal.ebn0 is some(level) {
       @link is some(link)
         and link.margin == level - @needs
