@@ -20,6 +20,7 @@ data Fork { zero: Step, one: Step }
 // i + 1 has forks[i]. The last column comes first, so that one sweep covers a whole period.
 pub type Transfer { departures: List<Step>, forks: List<Fork>, heaviest: Int }
 
+// The code mustn't be catastrophic, or a silent loop could keep its series from ever settling.
 pub fn Transfer.new(code: Code) -> Transfer {
   graph = Graph(code)
   departures =
