@@ -12,6 +12,9 @@ None.
 6. The budget never flatters a code: no needs or bound is below the true one, and a code is called enough only if its whole, endless sum meets the target.
 7. A catastrophic code never gets a needs or a bound, and is never called enough.
 8. A code's needs and bound don't depend on `--weights`, on the other candidates, or on writing its schedule out twice within the size limit.
+9. `--brief` changes only the cases. The advice, the tables, the budget and the exit code are the same with it as without it.
+10. `--brief` loses no candidate: each heads a case or has an `also` line, once for each time that it was given.
+11. Codes whose counts differ never share a case.
 
 ## Other rules that a user would notice
 - Each rate has its own ranking and its own recommendation, since a code that sends more bits would nearly always win.
@@ -25,6 +28,8 @@ None.
 - A catastrophic code has no distance. Its example is the start of an endless input that sends only a few 1s.
 - An example starts at the schedule's first column, so it may begin with 0s. It ends with the 0s that clear the window.
 - The table rounds its counts per bit to two places, so a schedule of over 200 columns can show 0.00. The ranking and the cases use the exact counts.
+- Codes are alike only if their rows are the same in full. If the default counts fewer weights for one code than for another, they keep separate cases, even where the weights that both have agree.
+- Being alike goes by the schedule as it's written, so 7,5/11,11 doesn't share a case with 7,5.
 - One bad candidate, or a count above 2^63 - 1, refuses the whole run, with no partial report.
 - A name can't be blank or have control characters. Names needn't be different, so the advice gives the code as well as its name.
 - The codes on the command line come first, and then each file's in turn. A line can end with LF, CR LF or CR.
