@@ -149,3 +149,8 @@ test "by default it counts five weights unless they're costly, but a request is 
   expect not is_worth_counting(1, none, max_usual_cost + 1)
   expect is_worth_counting(1, 2, max_usual_cost + 1)
 }
+
+test "a code with fewer weights counted isn't like one with more" {
+  expect profile_of("7,5", 3).likeness() == profile_of("5,7", 3).likeness()
+  expect profile_of("7,5", 3).likeness() != profile_of("5,7", 4).likeness()
+}

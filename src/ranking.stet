@@ -158,3 +158,9 @@ pub fn Standings.is_best_for_its_size(self, place: Int) -> Bool {
   // Looking backward stops at the last code of this size, so a long table doesn't take square time.
   @ranked[..place].find_last_where(better => better.profile.code.states() <= states) is none
 }
+
+// Gathers the ranked codes that are alike. Each group is in the order of its ranks, and the groups
+// are in the order of their first codes.
+pub fn Standings.alike_groups(self) -> List<List<Contender>> {
+  @ranked.group_by(each => each.profile.likeness()).values()
+}

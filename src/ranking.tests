@@ -54,3 +54,20 @@ test "every candidate is ranked or rejected, and only the catastrophic are rejec
 
   expect names.sorted() == candidates.map(each => each.name)
 }
+
+fn groups(notations: Str) -> List<Text> {
+  ranked(notations)[0].alike_groups().map(group => group.map(each => each.name).join(" "))
+}
+
+test "codes that are alike are gathered in the order of their ranks" {
+  expect groups("5,7 133,171 6,5 7,5 171,133 5,7") == ["133,171 171,133", "5,7 7,5 5,7"]
+  expect groups("6,5 6,5").is_empty()
+}
+
+test "one difference keeps two codes apart" {
+  expect groups("10,3 10,1").size == 2           // weight
+  expect groups("57,55 57,31").size == 2         // paths
+  expect groups("21,7 27,7").size == 2           // errors
+  expect groups("4,1 10,1").size == 2            // states
+  expect groups("7,1 7,5,3/11,10,01").size == 2  // columns
+}
