@@ -26,6 +26,7 @@ data RankOptions {
   weights: WeightCount?,  // count N weights from the distance up (by default 5, or fewer if costly)
   ber: Text?,  // add the Eb/N0 that each code needs for this bit error rate, such as 1e-5
   ebn0: Text?,  // with --ber, add each code's margin and bound at this Eb/N0
+  is_brief: Bool,  // let codes with the same rate, states, columns and counts share one case
 }
 
 data SearchOptions {
@@ -41,7 +42,11 @@ data SearchOptions {
 Command is cli.Cli
 
 RankOptions is cli.Cli {
-  files as "-f --file FILE", weights as "-w --weights N", ber as "--ber P", ebn0 as "--ebn0 DB"
+  files as "-f --file FILE",
+  weights as "-w --weights N",
+  ber as "--ber P",
+  ebn0 as "--ebn0 DB",
+  is_brief as "--brief"
 }
 
 SearchOptions is cli.Cli {
@@ -72,7 +77,7 @@ fn run_rank(codes: [Text], options: RankOptions) -> Outcome {
   var all = codes.map(text => candidates.parse(text))
   for file in options.files { all.append(read_candidates(file)) }
   if all.is_empty() { fail Refusal { message: "there are no codes to rank" } }
-  compare(all, options.weights, wanted)
+  compare(all, options.weights, wanted, options.is_brief)
 }
 
 fn read_candidates(file: cli.FileOrDash) -> List<Candidate> {
@@ -112,7 +117,7 @@ fn run_search(options: SearchOptions) -> Outcome {
     return Outcome { output: "Every code in that family is catastrophic.\n", exit_code: 1 }
   }
 
-  compare(winners, options.weights, wanted)
+  compare(winners, options.weights, wanted, is_brief: false)
 }
 
 fn families(options: SearchOptions) -> List<Family> {
@@ -133,12 +138,12 @@ fn families(options: SearchOptions) -> List<Family> {
   })
 }
 
-fn compare(all: [Candidate], weights: WeightCount?, wanted: Goal?) -> Outcome {
+fn compare(all: [Candidate], weights: WeightCount?, wanted: Goal?, is_brief: Bool) -> Outcome {
   claim if succeeds {
     any ranking.rank(given) returned standings {
       given == all
-        and report.text(standings).bytes.is_prefix_of(result.output)
-        and (wanted is not none or result.output == report.text(standings))
+        and report.text(standings, is_brief).bytes.is_prefix_of(result.output)
+        and (wanted is not none or result.output == report.text(standings, is_brief))
     }
   }
 
@@ -151,7 +156,7 @@ fn compare(all: [Candidate], weights: WeightCount?, wanted: Goal?) -> Outcome {
   claim if succeeds and wanted is some(asked) {
     any ranking.rank(_) returned standings {
       budgets = standings.map(each => Budget(each, asked))
-      result.output == "{report.text(standings)}\n{budget_report.text(budgets, asked)}"
+      result.output == "{report.text(standings, is_brief)}\n{budget_report.text(budgets, asked)}"
         and if asked.ebn0 is not none {
           (result.exit_code == 0) == budgets.any(each => each.smallest_enough() is not none)
         }
@@ -159,7 +164,7 @@ fn compare(all: [Candidate], weights: WeightCount?, wanted: Goal?) -> Outcome {
   }
 
   standings = ranking.rank(all, weights)
-  var output = report.text(standings)
+  var output = report.text(standings, is_brief)
   var is_any_fit = standings.any(each => not each.ranked.is_empty())
   if wanted is some(asked) {
     budgets = standings.map(each => Budget(each, asked))

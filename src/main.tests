@@ -431,3 +431,257 @@ test "if no code is enough, the exit code is 1" with scenarios {
     expect budget_of("rank voyager=171,133 7,5", "--ber 0.01 --ebn0 1.85") == (expected, 1)
   })
 }
+
+test "with --brief, codes that are alike share the case of the highest ranked" with scenarios {
+  expected = """
+    Rate 1/2: use is95 (753,561)
+
+    rank  code     states  distance  paths/bit  errors/bit    gain
+       1  is95        256        12      11.00       33.00  7.8 dB  recommended
+       2  voyager      64        10      11.00       36.00  7.0 dB  best for its size
+       3  wifi         64        10      11.00       36.00  7.0 dB
+       4  dvb-s        64        10      11.00       36.00  7.0 dB
+       5  gsm          16         7       2.00        4.00  5.4 dB  best for its size
+
+    is95 (753,561): distance 12
+      weight  12  13   14  15    16
+      paths   11   0   50   0   286
+      errors  33   0  281   0  2179
+      input   1100000000
+      sends   11010100101110100111
+
+    voyager (171,133): distance 10
+      weight  10  11   12  13    14
+      paths   11   0   38   0   193
+      errors  36   0  211   0  1404
+      input   11000000
+      sends   1101010011011011
+      also    wifi (133,171)
+      also    dvb-s (171,133)
+
+    gsm (23,33): distance 7
+      weight  7   8   9  10   11
+      paths   2   4   6  15   37
+      errors  4  12  26  74  205
+      input   1110000
+      sends   11101010000011
+
+    """
+  with_tool(() => {
+    write_file(
+      "proposals.txt",
+      """
+        # Proposals, merged
+        voyager=171,133
+        gsm=23,33
+        wifi=133,171
+        dvb-s=171,133
+        is95=753,561
+
+        """,
+    )
+    expect run_command("rank --brief --file proposals.txt") == CommandResult { stdout: expected }
+  })
+}
+
+test "codes that share a case needn't be next to each other in the table" with scenarios {
+  expected = """
+    Rate 1/2: use a (13,5)
+
+    rank  code  states  distance  paths/bit  errors/bit    gain
+       1  a          8         5       1.00        1.00  4.0 dB  recommended
+       2  b          8         5       1.00        1.00  4.0 dB
+       3  c          8         5       1.00        1.00  4.0 dB
+
+    a (13,5): distance 5
+      weight  5  6   7   8   9
+      paths   1  2   5   8  13
+      errors  1  6  19  34  71
+      input   1000
+      sends   10011011
+      also    c (5,13)
+
+    b (13,11): distance 5
+      weight  5  6  7   8   9
+      paths   1  1  2   6  13
+      errors  1  2  6  20  55
+      input   1000
+      sends   11001011
+
+    """
+  with_tool(() => {
+    expect run_command("rank --brief a=13,5 b=13,11 c=5,13") == CommandResult { stdout: expected }
+  })
+}
+
+test "--brief compares only the weights that are counted" with scenarios {
+  expected = """
+    Rate 1/2: use a (13,5)
+
+    rank  code  states  distance  paths/bit  errors/bit    gain
+       1  a          8         5       1.00        1.00  4.0 dB  recommended
+       2  b          8         5       1.00        1.00  4.0 dB
+       3  c          8         5       1.00        1.00  4.0 dB
+
+    a (13,5): distance 5
+      weight  5
+      paths   1
+      errors  1
+      input   1000
+      sends   10011011
+      also    b (13,11)
+      also    c (5,13)
+
+    """
+  with_tool(() => {
+    expect run_command("rank --brief --weights 1 a=13,5 b=13,11 c=5,13")
+      == CommandResult { stdout: expected }
+  })
+}
+
+test "--brief keeps rates and schedules' lengths apart, and names a code each time that it's given"
+    with scenarios {
+  expected = """
+    Rate 3/4: use dvb (171,133/101,110)
+
+    rank  code  states  distance  paths/bit  errors/bit    gain
+       1  dvb       64         5       2.67       14.00  5.7 dB  recommended
+       2  wifi      64         5       2.67       14.00  5.7 dB
+
+    dvb (171,133/101,110): distance 5, counts per 3 message bits
+      weight   5    6     7      8      9
+      paths    8   31   160    892   4512
+      errors  42  201  1492  10469  62935
+      input   01100111000000
+      sends   0010010000000001101
+      also    wifi (133,171/110,101)
+
+    Rate 1/2: use 7,5
+
+    rank  code       states  distance  paths/bit  errors/bit    gain
+       1  7,5             4         5       1.00        1.00  4.0 dB  recommended
+       2  7,5/11,11       4         5       1.00        1.00  4.0 dB
+       3  7,5             4         5       1.00        1.00  4.0 dB
+
+    7,5: distance 5
+      weight  5  6   7   8   9
+      paths   1  2   4   8  16
+      errors  1  4  12  32  80
+      input   100
+      sends   111011
+      also    7,5
+
+    7,5/11,11: distance 5, counts per 2 message bits
+      weight  5  6   7   8    9
+      paths   2  4   8  16   32
+      errors  2  8  24  64  160
+      input   0100
+      sends   00111011
+
+    """
+  with_tool(() => {
+    expect run_command("rank --brief dvb=171,133/101,110 7,5 7,5/11,11 wifi=133,171/110,101 7,5")
+      == CommandResult { stdout: expected }
+  })
+}
+
+test "with --brief, a rejected code keeps its own case" with scenarios {
+  expected = """
+    Rate 1/2: no code can be recommended
+
+    rank  code  states  distance  paths/bit  errors/bit  gain
+       -  x          4         -          -           -     -  rejected: catastrophic
+       -  y          4         -          -           -     -  rejected: catastrophic
+
+    x (6,5): catastrophic, since endless 1s in the input can change just 3 sent bits
+      input   111111111111111111111111111...
+      sends   110100000000000000000000000000000000000000000000000000...
+
+    y (6,5): catastrophic, since endless 1s in the input can change just 3 sent bits
+      input   111111111111111111111111111...
+      sends   110100000000000000000000000000000000000000000000000000...
+
+    """
+  with_tool(() => {
+    expect run_command("rank --brief x=6,5 y=6,5")
+      == CommandResult { exit_code: 1, stdout: expected }
+  })
+}
+
+test "with --brief, every code still has its row in the budget" with scenarios {
+  expected = """
+    Rate 1/2: use voyager (171,133)
+
+    rank  code     states  distance  paths/bit  errors/bit    gain
+       1  voyager      64        10      11.00       36.00  7.0 dB  recommended
+       2  117,155      64        10      11.00       36.00  7.0 dB
+       3  7,5           4         5       1.00        1.00  4.0 dB  best for its size
+
+    voyager (171,133): distance 10
+      weight  10  11   12  13    14
+      paths   11   0   38   0   193
+      errors  36   0  211   0  1404
+      input   11000000
+      sends   1101010011011011
+      also    117,155
+
+    7,5: distance 5
+      weight  5  6   7   8   9
+      paths   1  2   4   8  16
+      errors  1  4  12  32  80
+      input   100
+      sends   111011
+
+    Budget for a bit error rate of 1e-5 at 5.20 dB
+
+    code     rate  states    needs    margin   bound
+    voyager   1/2      64  4.20 dB   1.00 dB  2.1e-7  enough
+    117,155   1/2      64  4.20 dB   1.00 dB  2.1e-7  enough
+    7,5       1/2       4  5.91 dB  -0.71 dB  6.2e-5
+
+    At rate 1/2, the smallest that is enough is voyager (171,133)
+
+    """
+  with_tool(() => {
+    expect run_command("rank --ber 1e-5 --ebn0 5.2 voyager=171,133 7,5 117,155 --brief")
+      == CommandResult { stdout: expected }
+  })
+}
+
+test "without --brief, codes that are alike keep their own cases" with scenarios {
+  expected = """
+    Rate 1/2: use old (7,5)
+
+    rank  code  states  distance  paths/bit  errors/bit    gain
+       1  old        4         5       1.00        1.00  4.0 dB  recommended
+       2  new        4         5       1.00        1.00  4.0 dB
+
+    old (7,5): distance 5
+      weight  5  6   7   8   9
+      paths   1  2   4   8  16
+      errors  1  4  12  32  80
+      input   100
+      sends   111011
+
+    new (5,7): distance 5
+      weight  5  6   7   8   9
+      paths   1  2   4   8  16
+      errors  1  4  12  32  80
+      input   100
+      sends   110111
+
+    """
+  with_tool(() => {
+    expect run_command("rank old=7,5 new=5,7") == CommandResult { stdout: expected }
+  })
+}
+
+test "--brief is only for rank, and takes no value" with scenarios {
+  with_tool(() => {
+    expect run_command("rank --help").stdout.contains("--brief")
+    expect run_command("rank --brief --brief 7,5 5,7") == run_command("rank --brief 7,5 5,7")
+    expect run_command("rank --brief=yes 7,5")
+      == refused("--brief doesn't take a value (see --help)")
+    expect run_command("search -k 3 --brief") == refused("unknown option --brief (see --help)")
+  })
+}

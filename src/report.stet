@@ -3,20 +3,27 @@ import unicode { Align }
 import ./code { Code, bits_text }
 import ./ranking { Contender, Reject, Standings }
 
-pub fn text(all_standings: [Standings]) -> Text {
+pub fn text(all_standings: [Standings], is_brief: Bool) -> Text {
   // This carries the claims on `sections` through to what's printed.
-  claim result == all_standings.flat_map(standings => sections(standings)).join("\n")
+  claim result == all_standings.flat_map(standings => sections(standings, is_brief)).join("\n")
 
-  all_standings.flat_map(standings => sections(standings)).join("\n")
+  all_standings.flat_map(standings => sections(standings, is_brief)).join("\n")
 }
 
-fn sections(standings: Standings) -> List<Text> {
-  claim result.size == 1 + standings.ranked.size + standings.rejected.size
+fn sections(standings: Standings, is_brief: Bool) -> List<Text> {
   claim gives_advice(result[0], standings) and result[0] == summary(standings)
-  claim every place, each in standings.ranked { result[1 + place] == weakest_case(each) }
+  claim if not is_brief {
+    result.size == 1 + standings.ranked.size + standings.rejected.size
+      and every place, each in standings.ranked { result[1 + place] == weakest_case(each) }
+  }
 
   var all: List<Text> = [summary(standings)]
-  all.append(standings.ranked.map(each => weakest_case(each)))
+  if is_brief {
+    all.append(standings.alike_groups().map(group => shared_case(group)))
+  } else {
+    all.append(standings.ranked.map(each => weakest_case(each)))
+  }
+
   all.append(standings.rejected.map(each => runaway_case(each)))
   all
 }
@@ -151,6 +158,12 @@ fn labeled(label: Str, numbers: [Int]) -> List<Text> {
   var row: List<Text> = ["  {label}"]
   for number in numbers { row.push("{number}") }
   row
+}
+
+// Writes the case of the group's first code, and names the others after it.
+fn shared_case(group: [Contender]) -> Text {
+  others = group[1..].map(each => "  also    {title(each.name, each.profile.code)}\n")
+  weakest_case(group[0]) + others.join("")
 }
 
 fn runaway_case(reject: Reject) -> Text {
