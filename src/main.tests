@@ -685,3 +685,40 @@ test "--brief is only for rank, and takes no value" with scenarios {
     expect run_command("search -k 3 --brief") == refused("unknown option --brief (see --help)")
   })
 }
+
+// Works out what --brief should print from the text of a run without it, whose codes are named by
+// their indexes.
+fn brief_by_model(full: Str, codes: [Code]) -> Text {
+  var paragraphs = List<Text>(), places = Map<Text, Int>()
+  for paragraph in full.trim_suffix("\n").split_text("\n\n") {
+    lines = paragraph.lines()
+    if lines[0].cut_text(": distance ") is (title, some(_)) {
+      code = codes[title.cut(' ').0.to_int() else panic("a name is an index")]
+      shared = "{code.rate()} {code.states()} {code.period()} {lines[1..4].join("\n")}"
+      if places.get(shared) is some(place) {
+        paragraphs[place].add("\n  also    {title}")
+        continue
+      }
+
+      places[shared] = paragraphs.size
+    }
+
+    paragraphs.push(paragraph)
+  }
+
+  "{paragraphs.join("\n\n")}\n"
+}
+
+test "--brief folds the cases that are alike, and changes nothing else" (seed: u32) with scenarios {
+  var rng = random.new(seed)
+  pool = List.filled_by(12, _ => model.random_code(edit rng, 3))
+  codes = List.filled_by(16, _ => pool[rng.below(pool.size)])
+  input = List.filled_by(codes.size, index => "{index}={codes[index].notation()}").join("\n")
+  options = ["", "-w 1", "-w 2 --ber 1e-5", "-w 1 --ber 1e-5 --ebn0 6"][rng.below(4)]
+  with_tool(() => {
+    full = run_command("rank -f - {options}", input: input)
+    expect full.stderr == ""
+    expect run_command("rank --brief -f - {options}", input: input)
+      == CommandResult { exit_code: full.exit_code, stdout: brief_by_model(full.stdout, codes) }
+  })
+}

@@ -41,3 +41,9 @@ awk 'BEGIN { for (i = 0; i < 50000; i++) print "a" i "=7,5\nb" i "=15,17" }' > c
 "$PROGRAM" rank --weights 1 --file codes > out
 expect_line 'Rate 1/2: use b0 (15,17)'
 expect_line ' 50001 a0 4 5 1.00 1.00 4.0 dB best for its size'
+
+# With --brief, that list has two cases, and every other code has a line in one of them.
+"$PROGRAM" rank --brief --weights 1 --file codes > out
+test "$(grep -c ': distance' out)" -eq 2
+test "$(grep -c '^  also' out)" -eq 99998
+expect_line ' also a49999 (7,5)'
