@@ -140,8 +140,9 @@ fn families(options: SearchOptions) -> List<Family> {
 
 fn compare(all: [Candidate], weights: WeightCount?, wanted: Goal?, is_brief: Bool) -> Outcome {
   claim if succeeds {
-    any ranking.rank(given) returned standings {
+    any ranking.rank(given, counted) returned standings {
       given == all
+        and counted == weights
         and report.text(standings, is_brief).bytes.is_prefix_of(result.output)
         and (wanted is not none or result.output == report.text(standings, is_brief))
     }

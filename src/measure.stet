@@ -143,8 +143,8 @@ fn is_worth_counting(counted: Int, asked: WeightCount?, next_cost: Int) -> Bool 
 pub fn Profile.spectrum(self) -> List<Count> { [@closest] + @heavier }
 
 // Two codes of one rate are alike if they have all of this in common.
-pub data Likeness { states: Int, period: Int, spectrum: List<Count> }
+pub data Likeness { states: Int, period: Int, closest: Count, heavier: List<Count> }
 
 pub fn Profile.likeness(self) -> Likeness {
-  Likeness { states: @code.states(), period: @code.period(), spectrum: @spectrum() }
+  Likeness { states: @code.states(), period: @code.period(), closest: @closest, heavier: @heavier }
 }

@@ -162,5 +162,57 @@ pub fn Standings.is_best_for_its_size(self, place: Int) -> Bool {
 // Gathers the ranked codes that are alike. Each group is in the order of its ranks, and the groups
 // are in the order of their first codes.
 pub fn Standings.alike_groups(self) -> List<List<Contender>> {
-  @ranked.group_by(each => each.profile.likeness()).values()
+  // No code is lost or repeated.
+  claim every each in @ranked {
+    result.sum(group => group.count_of(each)) == @ranked.count_of(each)
+  }
+
+  // A group has all of the codes that are like its first, and no others.
+  claim every group in result {
+    group.size > 0 and group == @ranked.filter(each => are_alike(each.profile, group[0].profile))
+  }
+
+  // Codes whose counts differ never share a group.
+  claim every group in result {
+    every each in group { each.profile.spectrum() == group[0].profile.spectrum() }
+  }
+
+  groups = @ranked.group_by(each => each.profile.likeness())
+  prove every each in @ranked {
+    groups.values().sum(group => group.count_of(each)) == @ranked.count_of(each)
+  } by {
+    sum_by_groups(
+      @ranked,
+      other => other.profile.likeness(),
+      groups,
+      other => Int(identical(other, each)),
+    )
+  }
+
+  prove every each in @ranked { each.profile.likeness() returns _ }
+  prove every likeness, group in groups {
+    group == @ranked.filter(each => are_alike(each.profile, group[0].profile))
+  } by {
+    prove @ranked.has(group[0])
+    prove group[0].profile.likeness() == likeness
+    prove every each in @ranked {
+      (each.profile.likeness() == likeness) == are_alike(each.profile, group[0].profile)
+    }
+
+    filter_same(
+      @ranked,
+      each => each.profile.likeness() == likeness,
+      each => are_alike(each.profile, group[0].profile),
+    )
+  }
+
+  groups.values()
+}
+
+// The rule for two codes of one rate.
+spec fn are_alike(a: Profile, b: Profile) -> Bool {
+  a.code.states() == b.code.states()
+    and a.code.period() == b.code.period()
+    and a.closest == b.closest
+    and a.heavier == b.heavier
 }

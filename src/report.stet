@@ -17,6 +17,16 @@ fn sections(standings: Standings, is_brief: Bool) -> List<Text> {
       and every place, each in standings.ranked { result[1 + place] == weakest_case(each) }
   }
 
+  claim if is_brief {
+    groups = standings.alike_groups()
+    result.size == 1 + groups.size + standings.rejected.size
+      and every place, group in groups { result[1 + place] == shared_case(group) }
+  }
+
+  claim every index, each in standings.rejected {
+    result[result.size - standings.rejected.size + index] == runaway_case(each)
+  }
+
   var all: List<Text> = [summary(standings)]
   if is_brief {
     all.append(standings.alike_groups().map(group => shared_case(group)))
@@ -162,6 +172,10 @@ fn labeled(label: Str, numbers: [Int]) -> List<Text> {
 
 // Writes the case of the group's first code, and names the others after it.
 fn shared_case(group: [Contender]) -> Text {
+  claim result
+    == weakest_case(group[0])
+      + group[1..].map(each => "  also    {title(each.name, each.profile.code)}\n").join("")
+
   others = group[1..].map(each => "  also    {title(each.name, each.profile.code)}\n")
   weakest_case(group[0]) + others.join("")
 }
