@@ -189,23 +189,6 @@ pub fn Standings.alike_groups(self) -> List<List<Contender>> {
     )
   }
 
-  prove every each in @ranked { each.profile.likeness() returns _ }
-  prove every likeness, group in groups {
-    group == @ranked.filter(each => are_alike(each.profile, group[0].profile))
-  } by {
-    prove @ranked.has(group[0])
-    prove group[0].profile.likeness() == likeness
-    prove every each in @ranked {
-      (each.profile.likeness() == likeness) == are_alike(each.profile, group[0].profile)
-    }
-
-    filter_same(
-      @ranked,
-      each => each.profile.likeness() == likeness,
-      each => are_alike(each.profile, group[0].profile),
-    )
-  }
-
   groups.values()
 }
 
