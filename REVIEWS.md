@@ -32,3 +32,39 @@ Each of these follows the tickets or the notes, but could hurt a user.
 - The budget's time on 900 codes at or near its size limit, among them sparse, interleaved and nearly catastrophic ones (8 s at worst), and on 30,000 smaller ones.
 - Time and memory on 1,900 codes with windows of up to 32 bits, which found the bug, and a list of 300,000 codes.
 - Repeated, misleading and non-Latin names, byte-order marks, links, pipes, a file cut short, a report as input, a full or closed output, the last weight that fits in a count, and the ends of a search's options.
+
+## 2027-01-09, a second look
+One new bug, in time and memory. No wrong answer was found. The code hasn't changed, so the bug above is still open.
+
+### Bug: the default weights take over 16 GB for a code whose distance takes 0.2 s, and there's no report
+    taps=12264661167,13141041441,16352476261,12622764527,15454073503,15620747611,13253423637,16270166103,11215631117,12206667603
+    r=100000000
+    convrank rank 171,133 $taps/$r,$r,$r,$r,$r,$r,$r,$r,$r,$r
+
+The second code has rate 9/10 and a window of 31. It sends ten parities after every nine message bits, which is how a code that takes several bits at a time is written in this notation.
+
+**The right answer** is a report within seconds, with fewer than five weights for that code. README.md and the help say that by default the report counts five weights, "or fewer where the next would be costly", and README.md gives about 2 s and 600 MB for a window of 32 at rate 15/16. Its warnings don't apply, since they're about `--weights N`, very long schedules and the distance alone. Here the distance is cheap: with `--weights 1` the same command gives distance 6, with 1 path and 37 errors, in 0.2 s and 91 MB. `--weights 2` takes 0.5 s and 200 MB. That's also how it differs from the bug above, which `--weights 1` doesn't avoid.
+
+**The program** had printed nothing, for either code, when it was stopped at 16 GB after 56 s. Other codes of this shape, with random taps, do the same:
+
+| Rate | Window | With `--weights 1` | By default |
+|-|-|-|-|
+| 11/12 | 32 | 0.2 s, 110 MB | stopped at 16 GB after 49 s |
+| 12/13 | 29 | 0.2 s, 52 MB | 47 s, 14.6 GB |
+| 8/9 | 30 | 0.1 s, 59 MB | 28 s, 7.9 GB |
+| 6/7 | 31 | 0.1 s, 65 MB | 17 s, 4.8 GB |
+
+Over 40 such codes passed 4.5 GB, some with windows as short as 24. A milder case has only two taps, a window of 21 and 48 columns: 4234553,6234553, with a first row of one 1, 23 0s and 24 1s, and a second of 24 1s and 24 0s. It takes 13 s and 2.6 GB by default, and 0.07 s with `--weights 1`.
+
+### For the owner to decide
+Neither breaks a written rule, but each could hurt a user.
+1. **A search that could never finish is accepted without a word.** `search --taps 171,133 --rate 15/16` takes 4 s, 16/17 takes 16 s and 17/18 takes 56 s. At that pace 31/32, which is within the limit of 64 places, would take about 200 years. It prints nothing meanwhile, and README.md gives times only for searches at rate 1/2.
+2. **The order of the arguments can make the worse code the recommended one.** `rank 1,73,61 47,24,61` recommends the first, and swapping them recommends the other. They tie at their distance, and the table doesn't say that the order decided it. But the first has more paths at the next weight, and needs 5.19 dB at 1e-5, against 4.93 dB.
+
+### What was tried
+The models were written for this review, and share nothing with the program.
+- Searches of 423 families, against trying all 23 million of their codes: 400 with `--taps` and windows of up to 13 bits, and 23 with `--window`, up to 11 bits, 12 outputs or 10 columns. All agreed.
+- 7,200 random codes with windows of up to 19 bits and up to 2,000 columns, against a model: catastrophe, counts, gain, exit code, and needs and bounds for targets from 1e-15 to 0.01. All agreed, though for 71 the model's sum was too slow to settle every figure.
+- 6,500 catastrophic examples with windows of up to 32 bits. Each sends what the report says, and 4,100 were shown to go on forever. The rest were too long to follow. `encode` agreed on the 600 that it was given.
+- Time and memory with the default weights on 10,600 codes with up to 16 outputs and 128 columns, which found the bug. Also orthogonal codes with up to 4,096 outputs, and searches at high and low rates and up to a window of 18.
+- Odd spellings of options and numbers, the help, line numbers in errors, UTF-16 and Latin-1 files, a closed input, 200,000 codes with only CRs between them, and a search's progress on a terminal.
