@@ -585,6 +585,59 @@ test "--brief keeps rates and schedules' lengths apart, and names a code each ti
   })
 }
 
+test "with --brief, a code that the case's input doesn't fit has its own" with scenarios {
+  expected = """
+    Rate 1/2: use 773,545
+
+    rank  code     states  distance  paths/bit  errors/bit    gain
+       1  773,545     256        12       9.00       38.00  7.8 dB  recommended
+       2  677,515     256        12       9.00       38.00  7.8 dB
+
+    773,545: distance 12
+      weight  12   13   14   15    16
+      paths    9   18   29   75   174
+      errors  38  106  238  581  1494
+      input   101110111100000000
+      sends   111000100000000000000001011110000111
+      also    677,515
+        input 10100000000
+
+    """
+  with_tool(() => {
+    expect run_command("rank --brief 773,545 677,515") == CommandResult { stdout: expected }
+  })
+}
+
+test "each code that shares a case is tried on the case's input, and not on the one above it"
+    with scenarios {
+  expected = """
+    Rate 3/4: use a (171,133/101,110)
+
+    rank  code  states  distance  paths/bit  errors/bit    gain
+       1  a         64         5       2.67       14.00  5.7 dB  recommended
+       2  b         64         5       2.67       14.00  5.7 dB
+       3  c         64         5       2.67       14.00  5.7 dB
+       4  d         64         5       2.67       14.00  5.7 dB
+
+    a (171,133/101,110): distance 5, counts per 3 message bits
+      weight   5    6     7      8      9
+      paths    8   31   160    892   4512
+      errors  42  201  1492  10469  62935
+      input   01100111000000
+      sends   0010010000000001101
+      also    b (171,133/011,101)
+        input 1100111000000
+      also    c (133,171/110,101)
+      also    d (171,133/011,101)
+        input 1100111000000
+
+    """
+  codes = "a=171,133/101,110 b=171,133/011,101 c=133,171/110,101 d=171,133/011,101"
+  with_tool(() => {
+    expect run_command("rank --brief {codes}") == CommandResult { stdout: expected }
+  })
+}
+
 test "with --brief, a rejected code keeps its own case" with scenarios {
   expected = """
     Rate 1/2: no code can be recommended
