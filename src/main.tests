@@ -739,17 +739,28 @@ test "--brief is only for rank, and takes no value" with scenarios {
   })
 }
 
+// Returns the number of 1s that the code sends for the bits on a report's `input` line.
+fn ones_sent_for(code: Code, line: Str) -> Int {
+  ["input", bits] = line.words().list() else panic("there's no input in {line}")
+  code.encode(parse_bits(bits) else panic("an input is bits")).count(bit => bit)
+}
+
 // Works out what --brief should print from the text of a run without it, whose codes are named by
 // their indexes.
 fn brief_by_model(full: Str, codes: [Code]) -> Text {
   var paragraphs = List<Text>(), places = Map<Text, Int>()
   for paragraph in full.trim_suffix("\n").split_text("\n\n") {
     lines = paragraph.lines()
-    if lines[0].cut_text(": distance ") is (title, some(_)) {
+    if lines[0].cut_text(": distance ") is (title, some(rest)) {
       code = codes[title.cut(' ').0.to_int() else panic("a name is an index")]
       shared = "{code.rate()} {code.states()} {code.period()} {lines[1..4].join("\n")}"
       if places.get(shared) is some(place) {
+        is_fit = "{ones_sent_for(code, paragraphs[place].lines()[4])}" == rest.cut(',').0
         paragraphs[place].add("\n  also    {title}")
+        if not is_fit {
+          paragraphs[place].add("\n    input {lines[4].trim_prefix("  input   ")}")
+        }
+
         continue
       }
 
@@ -773,5 +784,37 @@ test "--brief folds the cases that are alike, and changes nothing else" (seed: u
     expect full.stderr == ""
     expect run_command("rank --brief -f - {options}", input: input)
       == CommandResult { exit_code: full.exit_code, stdout: brief_by_model(full.stdout, codes) }
+  })
+}
+
+// Turning a schedule or mirroring a code keeps its counts, but moves its closest paths.
+fn alike_variant(code: Code, edit rng: random.Rng) -> Code {
+  turn = rng.below(code.period())
+  schedule = code.schedule.map(row => row[turn..] + row[..turn])
+  if rng.below(2) == 0 { return Code(code.taps, schedule) }
+  taps = code.taps.map(tap => tap.reverse_bits() >> (32 - code.window))
+  Code(taps, schedule.map(row => row.reversed()))
+}
+
+test "with --brief, every distance can be checked from what's printed" (seed: u32) with scenarios {
+  var rng = random.new(seed)
+  pool = List.filled_by(4, _ => model.random_code(edit rng, 4))
+  codes = List.filled_by(16, index => alike_variant(pool[index % pool.size], edit rng))
+  input = List.filled_by(codes.size, index => "{index}={codes[index].notation()}").join("\n")
+  with_tool(() => {
+    printed = run_command("rank --brief -w 1 -f -", input: input).stdout
+    expect printed == brief_by_model(run_command("rank -w 1 -f -", input: input).stdout, codes)
+    for index, code in codes {
+      if model.is_catastrophic(code) { continue }
+      case = printed.split_text("\n\n").first_where(each => {
+        each.starts_with("{index} (") or each.contains("also    {index} (")
+      }) else panic("{index} has no case")
+
+      lines = case.lines()
+      at = lines.find_where(line => line.starts_with("  also    {index} (")) else 0
+      has_own = at + 1 < lines.size and lines[at + 1].starts_with("    input ")
+      expect ones_sent_for(code, lines[if has_own { at + 1 } else { 4 }])
+        == closest_by_model(code).0
+    }
   })
 }

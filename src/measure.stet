@@ -41,7 +41,7 @@ pub fn shows_distance(code: Code, message: [Bool], distance: Int) -> Bool {
   message.size - last_one >= code.window and code.encode(message).count(bit => bit) == distance
 }
 
-spec fn is_at_distance(code: Code, message: [Bool], distance: Int) -> Bool {
+pub spec fn is_at_distance(code: Code, message: [Bool], distance: Int) -> Bool {
   message.has(true) and is_forgotten(code, message) and code.ones_sent(message) == distance
 }
 

@@ -1,6 +1,7 @@
 // Writes the standings as text: a table for each rate, and then each code's weakest case.
 import unicode { Align }
 import ./code { Code, bits_text }
+import ./measure { is_at_distance }
 import ./ranking { Contender, Reject, Standings }
 
 pub fn text(all_standings: [Standings], is_brief: Bool) -> Text {
@@ -174,10 +175,27 @@ fn labeled(label: Str, numbers: [Int]) -> List<Text> {
 fn shared_case(group: [Contender]) -> Text {
   claim result
     == weakest_case(group[0])
-      + group[1..].map(each => "  also    {title(each.name, each.profile.code)}\n").join("")
+      + group[1..].map(each => also_lines(each, group[0].profile.example)).join("")
 
-  others = group[1..].map(each => "  also    {title(each.name, each.profile.code)}\n")
+  others = group[1..].map(each => also_lines(each, group[0].profile.example))
   weakest_case(group[0]) + others.join("")
+}
+
+// Names a code that shares a case, and gives its own input if the case's doesn't show its distance.
+fn also_lines(contender: Contender, case_input: [Bool]) -> Text {
+  claim shows_also(result, contender, case_input)
+
+  "  also    {title(contender.name, contender.profile.code)}\n"
+}
+
+// Tests that the text names the code, and that the input which a reader would try on it sends just
+// its distance in 1s. That's the case's input, unless the code has to have its own.
+spec fn shows_also(text: [u8], contender: Contender, case_input: [Bool]) -> Bool {
+  profile = contender.profile
+  named = "  also    {title(contender.name, profile.code)}\n"
+  if is_at_distance(profile.code, case_input, profile.closest.weight) { return text == named }
+  text == "{named}    input {bits_text(profile.example)}\n"
+    and is_at_distance(profile.code, profile.example, profile.closest.weight)
 }
 
 fn runaway_case(reject: Reject) -> Text {
