@@ -4,7 +4,7 @@
 None.
 
 ## Rules that must always hold
-1. Every reported distance comes with an input that produces exactly that many differing bits.
+1. Every reported distance, an `also` code's too, comes with an input that produces exactly that many differing bits.
 2. No input produces fewer differing bits than the reported distance, and the counts of paths are exact.
 3. A code that can turn finitely many channel errors into endless decoding errors is never recommended, and no other code is rejected.
 4. A greater distance always ranks higher, and ties in distance go to the code with fewer closest paths.

@@ -1,7 +1,7 @@
 // Writes the standings as text: a table for each rate, and then each code's weakest case.
 import unicode { Align }
 import ./code { Code, bits_text }
-import ./measure { is_at_distance }
+import ./measure { is_at_distance, shows_distance }
 import ./ranking { Contender, Reject, Standings }
 
 pub fn text(all_standings: [Standings], is_brief: Bool) -> Text {
@@ -185,7 +185,10 @@ fn shared_case(group: [Contender]) -> Text {
 fn also_lines(contender: Contender, case_input: [Bool]) -> Text {
   claim shows_also(result, contender, case_input)
 
-  "  also    {title(contender.name, contender.profile.code)}\n"
+  profile = contender.profile
+  named = "  also    {title(contender.name, profile.code)}\n"
+  if shows_distance(profile.code, case_input, profile.closest.weight) { return named }
+  "{named}    input {bits_text(profile.example)}\n"
 }
 
 // Tests that the text names the code, and that the input which a reader would try on it sends just
