@@ -387,10 +387,51 @@ test "a search's winners get a budget too" with scenarios {
     1,1     1/2       1  11.02 dB  -4.88 dB  2.1e-3
 
     At rate 1/2, the smallest that is enough is 35,23
+    Only the codes listed have a budget, and another in the family may need less
 
     """
   with_tool(() => {
     expect budget_of("search --window 5", "--ber 2.5e-7 --ebn0 6.14") == (expected, 0)
+  })
+}
+
+test "a search whose winners aren't enough doesn't speak for the rest of its family"
+    with scenarios {
+  expected = """
+    Budget for a bit error rate of 1e-5 at 4.60 dB
+
+    code   rate  states    needs    margin   bound
+    75,53   1/2      32  4.66 dB  -0.06 dB  1.3e-5
+    35,23   1/2      16  5.04 dB  -0.44 dB  3.8e-5
+    17,15   1/2       8  5.44 dB  -0.84 dB  1.1e-4
+    7,5     1/2       4  5.91 dB  -1.31 dB  2.7e-4
+    3,2     1/2       2  7.88 dB  -3.28 dB  2.9e-3
+    1,1     1/2       1  9.59 dB  -4.99 dB  8.2e-3
+
+    At rate 1/2, none is shown to be enough
+    Only the codes listed have a budget, and another in the family may need less
+
+    """
+  with_tool(() => {
+    expect budget_of("search --window 6", "--ber 1e-5 --ebn0 4.6") == (expected, 1)
+
+    // This code is in that family.
+    expect budget_of("rank 77,45", "--ber 1e-5 --ebn0 4.6").0.ends_with("is enough is 77,45\n")
+  })
+}
+
+test "without --ebn0, a search's budget ends with its table" with scenarios {
+  expected = """
+    Budget for a bit error rate of 1e-5
+
+    code  rate  states    needs
+    7,5    1/2       4  5.91 dB
+    3,2    1/2       2  7.88 dB
+    1,1    1/2       1  9.59 dB
+
+    """
+  with_tool(() => {
+    expect budget_of("search --window 3", "--ber 1e-5") == (expected, 0)
   })
 }
 
