@@ -435,6 +435,29 @@ test "without --ebn0, a search's budget ends with its table" with scenarios {
   })
 }
 
+const search_caveat =
+  "Only the codes listed have a budget, and another in the family may need less\n"
+
+// Returns the codes that have a case in a search's report.
+fn winners_in(printed: Str) -> List<Text> {
+  printed.lines().filter(line => line.contains(": distance ")).map(line => Text(line.cut(':').0))
+}
+
+test "whenever a search says what's enough, it says that the rest of its family wasn't tried" (
+  seed: u32,
+) with scenarios {
+  var rng = random.new(seed)
+  rate = ["1/2", "2/3", "2/4", "3/4"][rng.below(4)]
+  kind = each("--window {1 + rng.below(3)}", "--taps {["7,5", "15,17", "7,5,3"][rng.below(3)]}")
+  budget = each("", "--ber 1e-5", "--ber 1e-5 --ebn0 {rng.below(12)}")
+  with_tool(() => {
+    searched = run_command("search --rate {rate} {kind} {budget}")
+    ranked = run_command("rank {winners_in(searched.stdout).join(" ")} {budget}")
+    ending = if ranked.stdout.contains("\nAt rate ") { search_caveat } else { "" }
+    expect searched == CommandResult { ..ranked, stdout: "{ranked.stdout}{ending}" }
+  })
+}
+
 test "a tiny bound isn't spelled out, and a large code gets none" with scenarios {
   expected = """
     Budget for a bit error rate of 1e-15 at 14.00 dB
