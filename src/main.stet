@@ -117,7 +117,9 @@ fn run_search(options: SearchOptions) -> Outcome {
     return Outcome { output: "Every code in that family is catastrophic.\n", exit_code: 1 }
   }
 
-  compare(winners, options.weights, wanted, is_brief: false)
+  var outcome = compare(winners, options.weights, wanted, is_brief: false)
+  if wanted?.ebn0 is not none { outcome.output.add(budget_report.search_caveat) }
+  outcome
 }
 
 fn families(options: SearchOptions) -> List<Family> {
