@@ -212,8 +212,74 @@ test "search ranks the best code of each size" with scenarios {
 test "a second --taps doesn't replace the first" with scenarios {
   with_tool(() => {
     expect run_command("search -t 171,133 -t 7,5") == run_command("rank 171,133 7,5")
+    ranked = run_command("rank 171,133/10,11 7,5/11,10").stdout
     expect run_command("search -r 2/3 -t 171,133 -t 7,5 -t 6,5")
-      == run_command("rank 171,133/10,11 7,5/11,10")
+      == CommandResult { stdout: "Every code with the taps 6,5 is catastrophic.\n\n{ranked}" }
+  })
+}
+
+test "a search begins with the taps that have no sound code, as a report would write them"
+    with scenarios {
+  expected = """
+    Every code with the taps 6,5 is catastrophic.
+    Every code with the taps 3,3 is catastrophic.
+
+    Rate 2/3: use 171,133/10,11
+
+    rank  code           states  distance  paths/bit  errors/bit    gain
+       1  171,133/10,11      64         6       0.50        1.50  6.0 dB  recommended
+
+    171,133/10,11: distance 6, counts per 2 message bits
+      weight  6   7    8     9    10
+      paths   1  16   48   158   642
+      errors  3  70  285  1276  6160
+      input   0111000000
+      sends   001010100100101
+
+    """
+  with_tool(() => {
+    expect run_command("search --rate 2/3 --taps 60,50 --taps 171,133 --taps 3,3")
+      == CommandResult { stdout: expected }
+  })
+}
+
+test "a search with catastrophic taps still has its budget, unless it finds nothing"
+    with scenarios {
+  expected = """
+    Every code with the taps 6,5 is catastrophic.
+
+    Rate 1/2: use 171,133
+
+    rank  code     states  distance  paths/bit  errors/bit    gain
+       1  171,133      64        10      11.00       36.00  7.0 dB  recommended
+
+    171,133: distance 10
+      weight  10  11   12  13    14
+      paths   11   0   38   0   193
+      errors  36   0  211   0  1404
+      input   11000000
+      sends   1101010011011011
+
+    Budget for a bit error rate of 1e-5 at 4.60 dB
+
+    code     rate  states    needs   margin   bound
+    171,133   1/2      64  4.20 dB  0.40 dB  2.2e-6  enough
+
+    At rate 1/2, the smallest that is enough is 171,133
+    Only the codes listed have a budget, and another in the family may need less
+
+    """
+  with_tool(() => {
+    expect run_command("search --taps 171,133 --taps 6,5 --ber 1e-5 --ebn0 4.6")
+      == CommandResult { stdout: expected }
+    expect run_command("search --taps 6,5 --taps 3,3 --ber 1e-5 --ebn0 4.6")
+      == CommandResult { exit_code: 1, stdout: "Every code in that family is catastrophic.\n" }
+  })
+}
+
+test "a window that has no sound code gets no line" with scenarios {
+  with_tool(() => {
+    expect run_command("search --rate 1/1 --window 3") == run_command("rank 1")
   })
 }
 
