@@ -283,6 +283,38 @@ test "a window that has no sound code gets no line" with scenarios {
   })
 }
 
+// Tries every schedule for two taps that sends three bits in two columns.
+fn has_sound_schedule(taps: Str) -> Bool {
+  ["11,10", "11,01", "10,11", "01,11"].any(rows => {
+    not model.is_catastrophic(Code.parse("{taps}/{rows}") catch e { panic("{e.message}") })
+  })
+}
+
+test "no --taps is lost: each gets a ranked code or is said to be catastrophic" (seed: u32)
+    with scenarios {
+  var rng = random.new(seed)
+  given = List.filled_by(1 + rng.below(6), _ => {
+    "{(1 + rng.below(15)).to_radix(8)},{(1 + rng.below(15)).to_radix(8)}"
+  })
+
+  written = given.map(taps => Code.parse(taps).notation())
+  sound = written.filter(taps => has_sound_schedule(taps))
+  dropped = written.filter(taps => not sound.has(taps))
+  with_tool(() => {
+    outcome = run_command("search -r 2/3 -t {given.join(" -t ")}")
+    if sound.is_empty() {
+      expect outcome
+        == CommandResult { exit_code: 1, stdout: "Every code in that family is catastrophic.\n" }
+      return
+    }
+
+    rest = run_command("search -r 2/3 -t {sound.join(" -t ")}").stdout
+    expect winners_in(rest).map(code => Text(code.cut('/').0)).sorted() == sound.sorted()
+    lines = dropped.map(taps => "Every code with the taps {taps} is catastrophic.\n").join("")
+    expect outcome == CommandResult { stdout: if lines == "" { rest } else { "{lines}\n{rest}" } }
+  })
+}
+
 test "search refuses a family that makes no sense" with scenarios {
   with_tool(() => {
     expect run_command("search") == refused("a search needs --window or --taps")
