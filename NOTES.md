@@ -15,6 +15,7 @@ None.
 9. `--brief` changes only the cases. The advice, the tables, the budget and the exit code are the same with it as without it.
 10. `--brief` loses no candidate: each heads a case or has an `also` line, once for each time that it was given.
 11. Codes whose counts differ never share a case.
+12. No `--taps` is lost: each gets a ranked code or is said to be catastrophic.
 
 ## Other rules that a user would notice
 - Each rate has its own ranking and its own recommendation, since a code that sends more bits would nearly always win.
@@ -35,7 +36,7 @@ None.
 - The codes on the command line come first, and then each file's in turn. A line can end with LF, CR LF or CR.
 - If `--rate`, `--window`, `--outputs`, `--weights`, `--ber` or `--ebn0` is repeated, the last one counts.
 - A search's `--rate` isn't reduced, so 2/4 tries schedules of two columns. Its schedules can have at most 64 places (outputs times columns), and it refuses a rate above 1.
-- A search reports one code for each window, or each `--taps`, that has a sound one. Of codes that tie, it always picks the same one, on any number of cores. It shows its progress if standard error is a terminal.
+- A search reports one code for each window, or each `--taps`, that has a sound one. A `--taps` that has none gets its line each time that it's given, and a window gets no line. Of codes that tie, it always picks the same one, on any number of cores. It shows its progress if standard error is a terminal.
 - `--ber` is from 1e-15 to 0.01. `--ebn0` is from 0 to 60 with two decimals at most, and requires `--ber`. Any other value refuses the run by that option's name, before any code is measured.
 - The budget's size limit, 262,144 states times columns, goes by the schedule as it's written. A catastrophic code of any size is marked as rejected.
 - Budget rows that tie keep the report's order, and of codes that are enough and have the same states, the closing line names the higher ranked.

@@ -84,10 +84,12 @@ fn parse_tap(digits: Str) -> Int {
 
 // Writes the code as `parse` reads it.
 pub fn Code.notation(self) -> Text {
-  taps = @taps.map(tap => tap.to_radix(8)).join(",")
+  taps = taps_text(@taps)
   if @schedule.all(row => row == [true]) { return taps }
   "{taps}/{@schedule.map(row => bits_text(row)).join(",")}"
 }
+
+pub fn taps_text(taps: [u32]) -> Text { taps.map(tap => tap.to_radix(8)).join(",") }
 
 // The number of message bits after which the schedule repeats.
 pub fn Code.period(self) -> Int { @schedule[0].size }

@@ -5,7 +5,7 @@ import system
 import ./budget { Budget }
 import ./budget_report
 import ./candidates { BadCandidate }
-import ./code { Code, Window, bits_text, parse_bits }
+import ./code { Code, Window, bits_text, parse_bits, taps_text }
 import ./family { Family }
 import ./goal { Goal }
 import ./layer { TooManyPaths }
@@ -101,9 +101,16 @@ fn read_candidates(file: cli.FileOrDash) -> List<Candidate> {
 
 fn run_search(options: SearchOptions) -> Outcome {
   wanted = goal.parse(options.ber, options.ebn0)
-  var winners = List<Candidate>()
+  var winners = List<Candidate>(), preface = ""
   for each in families(options) {
-    champion = search.best(each) else continue
+    champion = search.best(each) else {
+      if each.taps is :given(taps) {
+        preface.add("Every code with the taps {taps_text(taps)} is catastrophic.\n")
+      }
+
+      continue
+    }
+
     winner = Candidate { name: champion.code.notation(), code: champion.code }
 
     // Each window takes several times as long as the last, so show someone who's waiting how far
@@ -118,6 +125,7 @@ fn run_search(options: SearchOptions) -> Outcome {
   }
 
   var outcome = compare(winners, options.weights, wanted, is_brief: false)
+  if not preface.is_empty() { outcome.output.insert(0, "{preface}\n") }
   if wanted?.ebn0 is not none { outcome.output.add(budget_report.search_caveat) }
   outcome
 }
