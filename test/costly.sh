@@ -1,0 +1,28 @@
+#!/bin/sh
+# Runs the built program, $PROGRAM, on codes whose distance is cheap to find, though a careless walk
+# would use up the memory. A walk's time goes with its memory, at a few seconds for each gigabyte.
+set -eu
+
+# Writes a report to the file `out`, with its columns' widths removed. The limit is on the
+# processor's time, so a busy machine doesn't fail the test.
+rank() {
+  (ulimit -t 10; exec "$PROGRAM" rank "$@") > wide || { echo "no report in 10 s: $*"; exit 1; }
+  tr -s ' ' < wide > out
+}
+
+# Checks that the report's counts begin with these weights, paths and errors.
+expect_counts() {
+  for row in "weight $1" "paths $2" "errors $3"; do
+    grep -qE "^ $row( |\$)" out || { echo "expected '$row' in:"; cat out; exit 1; }
+  done
+}
+
+repeat() { awk -v text="$1" -v count="$2" 'BEGIN { while (count--) printf "%s", text }'; }
+
+taps=12264661167,13141041441,16352476261,12622764527,15454073503,15620747611,13253423637
+taps=$taps,16270166103,11215631117,12206667603
+rank "$taps/$(repeat 100000000, 9)100000000"
+expect_counts '6 7' '1 10' '37 342'
+
+rank "4234553,6234553/1$(repeat 0 23)$(repeat 1 24),$(repeat 1 24)$(repeat 0 24)"
+expect_counts '4 5' '15 1137' '1039 137699'
