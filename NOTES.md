@@ -16,12 +16,14 @@ None.
 10. `--brief` loses no candidate: each heads a case or has an `also` line, once for each time that it was given.
 11. Codes whose counts differ never share a case.
 12. No `--taps` is lost: each gets a ranked code or is said to be catastrophic.
+13. Saving time or memory never changes a distance or a count.
 
 ## Other rules that a user would notice
 - Each rate has its own ranking and its own recommendation, since a code that sends more bits would nearly always win.
 - "Fewer closest paths" means fewer per message bit, so writing a schedule out twice doesn't make a code look worse.
 - A code takes one message bit at a time and has no feedback. Higher rates come from a schedule.
-- There's no limit on memory or on a schedule's length. A run that uses up the machine's memory reports no candidate, and a long schedule can overflow the five weights that are counted by default, which refuses the run.
+- The default gives up a weight by the number of paths that it has to keep, and not by the clock, so every machine counts the same weights.
+- There's no limit on the memory for a distance or for `--weights N`, or on a schedule's length. A run that uses up the machine's memory reports no candidate, and a long schedule can overflow the five weights that are counted by default, which refuses the run.
 - A pattern that's never sent still counts toward the window, so 7,5,10000/1,1,0 has 4096 states.
 - Shorter tap patterns are padded with zeros on the left. Zeros that all of them have on the right aren't part of the window, so 554,744 is 133,171. With those zeros, a pattern can have up to 63 bits.
 - A pattern of 0, or a schedule that sends nothing at all, is refused. A row or a column of 0s is allowed.

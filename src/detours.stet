@@ -22,7 +22,17 @@ pub data Count { weight: Int, paths: Int, wrong_bits: Int }
 // The two halves of a detour.
 data Meeting { forward: Link, backward: Link }
 
-pub type Detours { forward: Walk, backward: Walk, first_meeting: Meeting? = none }
+// This many bundles take about 750 MB and a few seconds.
+const usual_room = 1 << 24
+
+pub type Detours {
+  forward: Walk,
+  backward: Walk,
+
+  // A count is costly if the two walks need more bundles than this between them.
+  room: Int,
+  first_meeting: Meeting? = none,
+}
 
 // This holds until a count overflows.
 pub spec fn Detours.is_ready(self) -> Bool {
@@ -39,33 +49,63 @@ pub spec fn Count.is_of(self, graph: Graph) -> Bool {
 }
 
 // The graph mustn't be catastrophic, or there would be no end of detours to count.
-pub fn Detours.new(take graph: Graph) -> Detours {
+pub fn Detours.new(take graph: Graph, room: Int = usual_room) -> Detours {
   proved require is_sound(graph)
   claim if succeeds {
     result.is_ready() and result.graph() == old graph and result.last_weight() == 0
   }
 
   var backward = Walk(graph.reversed())
-  backward.advance()
-  Detours { forward: Walk(graph), backward }
+  _ = backward.advance()
+  Detours { forward: Walk(graph), backward, room }
 }
 
-// Counts the detours of the next weight, starting with 1.
-pub simd fn Detours.next_count(edit self) -> Count {
+// Counts the detours of the next weight, starting with 1, whatever it costs.
+pub fn Detours.next_count(edit self) -> Count {
   proved require @is_ready()
-  claim if succeeds {
-    @is_ready() and @graph() == (old self).graph() and result.is_of(@graph())
-  }
+  claim if succeeds { @has_counted(old self, result) }
 
-  claim if succeeds {
-    result.weight == @last_weight() == (old self).last_weight() + 1
+  _ = @advance(is_required: true)
+  @count()
+}
+
+// The same, but it gives up if that turns out to be costly. No more can be counted after that.
+pub fn Detours.next_count_unless_costly(edit self) -> Count? {
+  proved require @is_ready()
+  claim if succeeds and result is some(count) { @has_counted(old self, count) }
+
+  if @advance(is_required: false) { @count() } else { none }
+}
+
+pub spec fn Detours.has_counted(self, before: Detours, count: Count) -> Bool {
+  @is_ready()
+    and @graph() == before.graph()
+    and count.is_of(@graph())
+    and count.weight == @last_weight() == before.last_weight() + 1
+}
+
+// Moves one of the frontiers on, or returns false if it gave up.
+fn Detours.advance(edit self, is_required: Bool) -> Bool {
+  proved require @is_ready()
+  claim if succeeds and is_required { result }
+  claim if succeeds and result {
+    @is_ready()
+      and @graph() == (old self).graph()
+      and @last_weight() == (old self).last_weight() + 1 >= 1
   }
 
   if @forward.frontier_size() < @backward.frontier_size() {
-    @forward.advance()
+    @forward.advance(if is_required { Int.max_value() } else { @room - @backward.size })
   } else {
-    @backward.advance()
+    @backward.advance(if is_required { Int.max_value() } else { @room - @forward.size })
   }
+}
+
+// Counts the detours of the last weight that the walks have reached.
+simd fn Detours.count(edit self) -> Count {
+  proved require @is_ready() and @last_weight() >= 1
+  claim @forward == old @forward and @backward == old @backward
+  claim if succeeds { result.is_of(@graph()) and result.weight == @last_weight() }
 
   weight = @forward.frontier + @backward.frontier - 1
   spec join = Join { forward: @forward, backward: @backward, weight }

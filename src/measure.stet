@@ -81,13 +81,17 @@ pub type WeightCount = Int where it >= 1, "must be at least 1"
 // A catastrophic code's example goes on for long enough to show that its 1s keep coming.
 fn silent_bits_shown(code: Code) -> Size { max(24, code.window + code.period()) }
 
-// Counts exactly as many weights as it's asked to, or with none, those that `is_worth_counting`.
+// Counts exactly as many weights as it's asked to, or with none, the usual ones that aren't costly.
 pub fn measure(code: Code, weights: WeightCount?) -> Verdict {
   claim if succeeds {
     match result {
       :sound(profile) => profile.code == code
       :catastrophic(example) => not is_safe(code) and stays_silent(code, example)
     }
+  }
+
+  claim if succeeds and result is :sound(profile) and weights is some(asked) {
+    1 + profile.heavier.size == asked
   }
 
   graph = Graph(code)
@@ -118,7 +122,8 @@ pub fn measure(code: Code, weights: WeightCount?) -> Verdict {
       count.is_of(walked) and count.weight == closest.weight + 1 + index
     }
 
-    heavier.push(detours.next_count())
+    count = if weights is none { detours.next_count_unless_costly() } else { detours.next_count() }
+    heavier.push(count else break)
   }
 
   prove every count in [closest] + heavier {
@@ -135,6 +140,7 @@ const max_usual_cost = 1 << 18
 
 // For a long window at a high rate, each weight takes many times the memory of the last, and five
 // could take hundreds of gigabytes. A ranking needs only the first, so by default it stops early.
+// `next_cost` is only the least that a weight will take, so one that's begun may still be given up.
 fn is_worth_counting(counted: Int, asked: WeightCount?, next_cost: Int) -> Bool {
   if asked is some(weights) { return counted < weights }
   counted < usual_weights and next_cost <= max_usual_cost

@@ -21,6 +21,9 @@ pub type Walk {
   // Paths that are lighter than this have been extended by a step, and the rest haven't. So every
   // longer path begins with exactly one of those in the layers from here on.
   pub readonly frontier: Int,
+
+  // The number of bundles in all of the layers, which is what takes the memory and the time.
+  pub readonly size: Int,
 }
 
 // Tests that the layers have the first steps and the extensions of the paths before the frontier,
@@ -42,7 +45,8 @@ pub fn Walk.new(take graph: Graph) -> Walk {
 
   period = graph.columns.size
   heaviest_step = graph.columns.map(taps => taps.size).max() else panic("a schedule has a column")
-  var walk = Walk { graph, layers: List.filled(heaviest_step + 1, Layer()), frontier: 0 }
+  layers = List.filled(heaviest_step + 1, Layer())
+  var walk = Walk { graph, layers, frontier: 0, size: period }
   starts = List.filled_by(period, column => Bundle {
     node: pack(0, column),
     paths: 1,
@@ -78,12 +82,14 @@ pub fn Walk.new(take graph: Graph) -> Walk {
 }
 
 // Extends the paths at the frontier, and moves it on by 1. For a catastrophic code, that may never
-// end.
-pub simd fn Walk.advance(edit self) {
+// end. If the walk outgrows `max_size` first, it stops there and returns false.
+pub simd fn Walk.advance(edit self, max_size: Int = Int.max_value()) -> Bool {
   proved require @is_complete()
-  claim if succeeds {
+  claim if succeeds and result {
     @is_complete() and @graph == old @graph and @frontier == old @frontier + 1
   }
+
+  claim if succeeds and not result { @size > max_size }
 
   // The layer grows as it's read, since a silent step leads back into it.
   var index = 0
@@ -92,6 +98,7 @@ pub simd fn Walk.advance(edit self) {
     invariant @graph == old @graph and @frontier == old @frontier
     invariant @is_complete_up_to(index)
 
+    if @size > max_size { return false }
     spec before = self
     bundle = @layers[@frontier].bundles[index]
     if state_of(bundle.node) != 0 {
@@ -110,6 +117,7 @@ pub simd fn Walk.advance(edit self) {
   @frontier += 1
   @layers.push(Layer())
   proof frontier_moves(finished, self)
+  true
 }
 
 // Adds a message bit to the frontier's bundle at this index.
@@ -125,11 +133,14 @@ inline fn Walk.extend(edit self, bundle: Bundle, index: Int, bit: Bool) {
     parent: Link { weight: u32(@frontier), index: u32(index) },
   }
 
-  @layers[@frontier + edge.weight].add(longer, if edge.weight == 0 { index + 1 } else { 0 })
+  edit layer = @layers[@frontier + edge.weight]
+  size_before = layer.bundles.size
+  layer.add(longer, if edge.weight == 0 { index + 1 } else { 0 })
+  @size += layer.bundles.size - size_before
   proof adding_extends(old self, self, bundle, index, bit, longer)
 }
 
-// A guide to how much work the next `advance` will be.
+// A guide to how much work the next `advance` will be. Silent steps can make it far more.
 pub fn Walk.frontier_size(self) -> Int { @layers[@frontier].bundles.size }
 
 // The message bits of a path, and the column at which it starts.
