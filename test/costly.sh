@@ -27,6 +27,31 @@ expect_counts '6 7' '1 10' '37 342'
 rank "4234553,6234553/1$(repeat 0 23)$(repeat 1 24),$(repeat 1 24)$(repeat 0 24)"
 expect_counts '4 5' '15 1137' '1039 137699'
 
+# These are systematic: they send each message bit as it is, and a parity now and then.
+for weights in --weights=1 ''; do
+  rank $weights 171,133 20000000000,36264051521/1111111,1000000
+  expect_counts 10 11 36
+  expect_counts 2 4 6
+
+  rank $weights 20000000000,36264051521/111111111111111,100000000000000
+  expect_counts 1 3 3
+done
+
+rank --weights 1 long=20000000000,27472637775/1111111,1000000
+diff - wide <<END
+Rate 7/8: use long (20000000000,27472637775/1111111,1000000)
+
+rank  code      states  distance  paths/bit  errors/bit    gain
+   1  long  2147483648         2       0.14        0.29  2.4 dB  recommended
+
+long (20000000000,27472637775/1111111,1000000): distance 2, counts per 7 message bits
+  weight  2
+  paths   1
+  errors  2
+  input   00000010010000000000000000000000000000000
+  sends   00000001000100000000000000000000000000000000000
+END
+
 # Prints this many random tap patterns with a window of 30, which a seed repeats with any awk.
 random_taps() {
   awk -v count="$1" -v state="$2" '
