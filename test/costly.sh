@@ -90,3 +90,10 @@ for columns in 6 8 10 12; do
   row=1$(repeat 0 $((columns - 1)))
   expect_default_report "$(random_code $((columns + 1)) "$(repeat $row, $columns)$row")"
 done
+
+# A systematic code can be costly in either direction, by where its lone tap is in the window.
+for lone_tap in 1 20 100000000 4000000000; do
+  columns=$((7 + ${#lone_tap}))
+  rows=$(repeat 1 $columns),1$(repeat 0 $((columns - 1)))
+  expect_default_report "$lone_tap,$(random_taps 1 $columns)/$rows"
+done
