@@ -4,6 +4,9 @@
 // start of a detour and another backward from its end, and each only has to cover half the weight.
 // A detour is cut at the first node where it weighs as much as the forward walk's frontier. That's
 // exactly one place, so it's counted exactly once.
+//
+// Any split of the weight gives the same count, but not at the same cost. A long systematic code
+// can have billions of weightless paths in one direction, and then the other walk goes all the way.
 part proofs/detours
 
 import ./census { Tally, graph_detours, has_no_detours }
@@ -12,7 +15,7 @@ import ./layer { Bundle, Link, latest, plus, times }
 import ./silence { is_sound }
 import ./walk {
   Paths, Query, Walk, backward_paths_end_detours, frontier_begins_detours, is_merged, joined,
-  layer_worth, paths_in, total_worth, worth,
+  last_layer_has_detours, layer_worth, paths_in, returned, total_worth, worth,
 }
 
 // The detours of one weight that start in one period of the schedule. `wrong_bits` adds up the 1s
@@ -55,9 +58,9 @@ pub fn Detours.new(take graph: Graph, room: Int = usual_room) -> Detours {
     result.is_ready() and result.graph() == old graph and result.last_weight() == 0
   }
 
-  var backward = Walk(graph.reversed())
-  _ = backward.advance()
-  Detours { forward: Walk(graph), backward, room }
+  var backward = Walk(graph.reversed()), forward = Walk(graph)
+  _ = advance_either(edit backward, edit forward, room, is_required: true)
+  Detours { forward, backward, room }
 }
 
 // Counts the detours of the next weight, starting with 1, whatever it costs.
@@ -94,16 +97,105 @@ fn Detours.advance(edit self, is_required: Bool) -> Bool {
       and @last_weight() == (old self).last_weight() + 1 >= 1
   }
 
-  if @forward.frontier_size() < @backward.frontier_size() {
-    @forward.advance(if is_required { Int.max_value() } else { @room - @backward.size })
+  if @forward.next_cost() < @backward.next_cost() {
+    advance_either(edit @forward, edit @backward, @room, is_required)
   } else {
-    @backward.advance(if is_required { Int.max_value() } else { @room - @forward.size })
+    advance_either(edit @backward, edit @forward, @room, is_required)
   }
 }
 
+// A trial gets this small a part of the work so far, since it's wasted on a code that's costly in
+// both directions.
+const trial_divisor = 8
+
+// Advances the first walk, unless it outgrows the room and the second turns out to be far cheaper.
+// If neither will do and it's required, it tries again with twice the room.
+fn advance_either(edit first: Walk, edit second: Walk, room: Int, is_required: Bool) -> Bool {
+  proved require first.is_complete() and second.is_complete()
+  claim if succeeds and is_required { result }
+  claim if succeeds and result {
+    first.is_complete()
+      and first.graph == (old first).graph
+      and second.is_complete()
+      and second.graph == (old second).graph
+      and first.frontier + second.frontier == (old first).frontier + (old second).frontier + 1
+  }
+
+  start_size = first.size
+  var max_size = room - second.size
+  loop {
+    invariant first.can_advance() and first.graph == (old first).graph
+    invariant first.frontier == (old first).frontier and second == old second
+
+    if first.advance(max_size) { return true }
+    if advanced_within(second, (first.size - start_size) / trial_divisor) is some(advanced) {
+      second = advanced
+      first.rewind()
+      return true
+    }
+
+    if not is_required { return false }
+    max_size = 2 * first.size
+  }
+}
+
+// Advances a copy of the walk, or returns none if that would outgrow `max_size`.
+fn advanced_within(walk: Walk, max_size: Int) -> Walk? {
+  proved require walk.is_complete()
+  claim if succeeds and result is some(advanced) {
+    advanced.is_complete()
+      and advanced.graph == walk.graph
+      and advanced.frontier == walk.frontier + 1
+  }
+
+  if walk.size > max_size { return none }
+  var trial = copy walk
+  if trial.advance(max_size) { trial } else { none }
+}
+
 // Counts the detours of the last weight that the walks have reached.
-simd fn Detours.count(edit self) -> Count {
+fn Detours.count(edit self) -> Count {
   proved require @is_ready() and @last_weight() >= 1
+  claim @forward == old @forward and @backward == old @backward
+  claim if succeeds { result.is_of(@graph()) and result.weight == @last_weight() }
+
+  if @backward.frontier == 0 { @count_whole() } else { @count_halves() }
+}
+
+// If only the forward walk has moved, its last layer has the whole detours, back at the zero state.
+fn Detours.count_whole(edit self) -> Count {
+  proved require @is_ready() and @last_weight() >= 1 and @backward.frontier == 0
+  claim @forward == old @forward and @backward == old @backward
+  claim if succeeds { result.is_of(@graph()) and result.weight == @last_weight() }
+
+  weight = @forward.frontier - 1
+  bundles = @forward.layers[weight].bundles
+  var paths = 0, wrong_bits = 0
+  for index, bundle in bundles {
+    invariant paths == returned(bundles[..index], :paths)
+    invariant wrong_bits == returned(bundles[..index], :wrong_bits)
+
+    if state_of(bundle.node) != 0 { continue }
+    paths = plus(paths, bundle.paths)
+    wrong_bits = plus(wrong_bits, bundle.dropped_ones)
+    if @first_meeting is none {
+      @first_meeting = Meeting {
+        forward: Link { weight: u32(weight), index: u32(index) },
+        backward: Link { weight: 0, index: 0 },  // An empty path.
+      }
+    }
+  }
+
+  proof {
+    last_layer_has_detours(@forward, :paths)
+    last_layer_has_detours(@forward, :wrong_bits)
+  }
+
+  Count { weight, paths, wrong_bits }
+}
+
+simd fn Detours.count_halves(edit self) -> Count {
+  proved require @is_ready() and @last_weight() >= 1 and @backward.frontier >= 1
   claim @forward == old @forward and @backward == old @backward
   claim if succeeds { result.is_of(@graph()) and result.weight == @last_weight() }
 
@@ -154,8 +246,8 @@ simd fn Detours.count(edit self) -> Count {
   Count { weight, paths, wrong_bits }
 }
 
-// The number of bundles that the next count starts by extending.
-pub fn Detours.next_cost(self) -> Int { min(@forward.frontier_size(), @backward.frontier_size()) }
+// About the least number of bundles that the next count will take.
+pub fn Detours.next_cost(self) -> Int { min(@forward.next_cost(), @backward.next_cost()) }
 
 // Skips the weights that have no detours.
 pub fn Detours.next_nonzero_count(edit self) -> Count {

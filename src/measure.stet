@@ -117,13 +117,16 @@ pub fn measure(code: Code, weights: WeightCount?) -> Verdict {
 
   var heavier = List<Count>()
   while is_worth_counting(1 + heavier.size, weights, detours.next_cost()) {
+    invariant detours.is_ready() and detours.graph() == walked
     invariant detours.last_weight() == closest.weight + heavier.size
     invariant every index, count in heavier {
       count.is_of(walked) and count.weight == closest.weight + 1 + index
     }
 
-    count = if weights is none { detours.next_count_unless_costly() } else { detours.next_count() }
-    heavier.push(count else break)
+    next = if weights is none { detours.next_count_unless_costly() } else { detours.next_count() }
+    some(found) = next else break
+    prove found.is_of(walked)
+    heavier.push(found)
   }
 
   prove every count in [closest] + heavier {

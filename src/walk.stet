@@ -24,6 +24,12 @@ pub type Walk {
 
   // The number of bundles in all of the layers, which is what takes the memory and the time.
   pub readonly size: Int,
+
+  // If `advance` has stopped short, how many of the frontier's bundles it got through.
+  extended_count: Int = 0,
+
+  // If the walk was rewound to this frontier, how many bundles it gave up.
+  abandoned_size: Int = 0,
 }
 
 // Tests that the layers have the first steps and the extensions of the paths before the frontier,
@@ -32,11 +38,15 @@ pub type Walk {
 pub spec fn Walk.is_complete(self) -> Bool {
   is_in_graph(@graph, @layers)
     and 0 <= @frontier < @layers.size
+    and @extended_count == 0
     and is_merged_from(@layers, @frontier)
     and every query: Query {
       @surplus(query) == seeded(@graph, query, @graph.columns.size)
     }
 }
+
+// The same, but some of the paths at the frontier may have been extended too.
+pub spec fn Walk.can_advance(self) -> Bool { @is_complete_up_to(@extended_count) }
 
 pub fn Walk.new(take graph: Graph) -> Walk {
   claim if succeeds {
@@ -82,23 +92,28 @@ pub fn Walk.new(take graph: Graph) -> Walk {
 }
 
 // Extends the paths at the frontier, and moves it on by 1. For a catastrophic code, that may never
-// end. If the walk outgrows `max_size` first, it stops there and returns false.
+// end. If the walk outgrows `max_size` first, it returns false, and another call can carry on.
 pub simd fn Walk.advance(edit self, max_size: Int = Int.max_value()) -> Bool {
-  proved require @is_complete()
-  claim if succeeds and result {
-    @is_complete() and @graph == old @graph and @frontier == old @frontier + 1
+  proved require @can_advance()
+  claim if succeeds {
+    @graph == old @graph and @frontier == old @frontier + Int(result)
   }
 
-  claim if succeeds and not result { @size > max_size }
+  claim if succeeds and result { @is_complete() }
+  claim if succeeds and not result { @can_advance() and @size > max_size }
 
   // The layer grows as it's read, since a silent step leads back into it.
-  var index = 0
+  var index = @extended_count
   while index < @layers[@frontier].bundles.size {
     // The bundles before `index` have been extended, and nothing is added to them afterward.
     invariant @graph == old @graph and @frontier == old @frontier
     invariant @is_complete_up_to(index)
 
-    if @size > max_size { return false }
+    if @size > max_size {
+      @extended_count = index
+      return false
+    }
+
     spec before = self
     bundle = @layers[@frontier].bundles[index]
     if state_of(bundle.node) != 0 {
@@ -116,8 +131,29 @@ pub simd fn Walk.advance(edit self, max_size: Int = Int.max_value()) -> Bool {
   spec finished = self
   @frontier += 1
   @layers.push(Layer())
+  @extended_count = 0
+  @abandoned_size = 0
   proof frontier_moves(finished, self)
   true
+}
+
+// Undoes an `advance` that stopped short, by walking to the same frontier again.
+pub fn Walk.rewind(edit self) {
+  proved require @can_advance()
+  claim if succeeds {
+    @is_complete() and @graph == old @graph and @frontier == old @frontier
+  }
+
+  frontier = @frontier
+  reached_size = @size
+  self = Walk(copy @graph)
+  while @frontier < frontier {
+    invariant @is_complete() and @graph == old @graph and @frontier <= frontier
+
+    _ = @advance()
+  }
+
+  @abandoned_size = reached_size - @size
 }
 
 // Adds a message bit to the frontier's bundle at this index.
@@ -141,7 +177,7 @@ inline fn Walk.extend(edit self, bundle: Bundle, index: Int, bit: Bool) {
 }
 
 // A guide to how much work the next `advance` will be. Silent steps can make it far more.
-pub fn Walk.frontier_size(self) -> Int { @layers[@frontier].bundles.size }
+pub fn Walk.next_cost(self) -> Int { max(@layers[@frontier].bundles.size, @abandoned_size) }
 
 // The message bits of a path, and the column at which it starts.
 pub data Trail { bits: List<Bool>, start_column: Int }

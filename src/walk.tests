@@ -38,3 +38,23 @@ test "a walk knows its size, and stops within one step of its limit" (seed: u32)
     if not has_advanced { break }
   }
 }
+
+test "a walk that stops short can carry on or be rewound, and ends up the same" (seed: u32) {
+  var rng = random.new(seed)
+  code = model.random_code(edit rng, 5)
+  if model.is_catastrophic(code) { return }
+  var plain = Walk(Graph(code)), halting = Walk(Graph(code))
+  for _ in 0..5 {
+    if not halting.advance(halting.size + rng.below(8)) {
+      if rng.below(2) == 0 {
+        halting.rewind()
+        expect halting.layers == plain.layers
+      }
+
+      while not halting.advance(halting.size + rng.below(8)) {}
+    }
+
+    _ = plain.advance()
+    expect halting == plain
+  }
+}

@@ -137,7 +137,7 @@ proof fn layers_meet(
 spec fn can_meet(forward: Walk, backward: Walk) -> Bool {
   forward.is_complete()
     and backward.is_complete()
-    and backward.frontier >= 1
+    and forward.frontier + backward.frontier >= 1
     and backward.graph.is_reverse_of(forward.graph)
     and is_sound(forward.graph)
 }
@@ -146,7 +146,9 @@ spec fn can_meet(forward: Walk, backward: Walk) -> Bool {
 spec data Join { forward: Walk, backward: Walk, weight: Int }
 
 spec fn Join.is_ready(self) -> Bool {
-  can_meet(@forward, @backward) and @weight == @forward.frontier + @backward.frontier - 1 >= 1
+  can_meet(@forward, @backward)
+    and @backward.frontier >= 1
+    and @weight == @forward.frontier + @backward.frontier - 1 >= 1
 }
 
 spec fn Join.has_layers(self, head_weight: Int) -> Bool {

@@ -2,7 +2,8 @@
 part of walk
 
 proof fn extending_keeps_detours(graph: Graph, paths: Paths, weight: Int, tally: Tally) {
-  require is_sound(graph), graph.has(paths.place), paths.weight < weight
+  require is_sound(graph), graph.has(paths.place)
+  require paths.weight < weight or paths.place.state != 0
   claim onward_worth(graph, :finishing(weight, tally), paths)
     == worth(graph, :finishing(weight, tally), paths)
 
@@ -77,6 +78,45 @@ pub proof fn frontier_begins_detours(walk: Walk, weight: Int, tally: Tally) {
   if weight < walk.layers.size {
     heavy_layers_are_idle(walk.graph, walk.layers, walk.layers.size, weight, tally)
   }
+}
+
+// Tallies the paths that have come back to the zero state.
+pub spec fn returned(bundles: [Bundle], tally: Tally) -> Int {
+  bundles.sum(bundle => {
+    if state_of(bundle.node) != 0 {
+      0
+    } else if tally is :paths {
+      bundle.paths
+    } else {
+      bundle.dropped_ones
+    }
+  })
+}
+
+proof fn returned_paths_stay(graph: Graph, bundles: [Bundle], weight: Int, tally: Tally) {
+  require is_sound(graph), every bundle in bundles { graph.has(place_of(bundle.node)) }
+  claim layer_worth(graph, :finishing(weight, tally), bundles, weight)
+    == layer_onward(graph, :finishing(weight, tally), bundles, weight) + returned(bundles, tally)
+
+  if bundles.last() is some(last) {
+    returned_paths_stay(graph, bundles[..bundles.size - 1], weight, tally)
+    if state_of(last.node) != 0 {
+      extending_keeps_detours(graph, paths_in(last, weight), weight, tally)
+    }
+  }
+}
+
+// The layer just before the frontier has each detour of its weight, from start to end.
+pub proof fn last_layer_has_detours(walk: Walk, tally: Tally) {
+  require walk.is_complete(), is_sound(walk.graph), walk.frontier >= 2
+  claim graph_detours(walk.graph, walk.graph.columns.size, walk.frontier - 1, tally)
+    == returned(walk.layers[walk.frontier - 1].bundles, tally)
+
+  weight = walk.frontier - 1
+  layers_keep_detours(walk.graph, walk.layers, weight, weight, tally)
+  returned_paths_stay(walk.graph, walk.layers[weight].bundles, weight, tally)
+  seeds_begin_detours(walk.graph, walk.graph.columns.size, weight, tally)
+  heavy_layers_are_idle(walk.graph, walk.layers, walk.layers.size, weight, tally)
 }
 
 // Tallies the paths of one weight that a walk has at a place.

@@ -368,6 +368,7 @@ proof fn frontier_moves(before: Walk, after: Walk) {
   require 0 <= before.frontier < before.layers.size
   require before.is_complete_up_to(before.layers[before.frontier].bundles.size)
   require after.graph == before.graph, after.frontier == before.frontier + 1
+  require after.extended_count == 0
   require after.layers.size == before.layers.size + 1,
     after.layers[before.layers.size].bundles.is_empty()
   require every weight, layer in before.layers { after.layers[weight].bundles == layer.bundles }
