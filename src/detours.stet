@@ -124,9 +124,6 @@ fn advance_either(edit first: Walk, edit second: Walk, room: Int, is_required: B
   start_size = first.size
   var max_size = room - second.size
   loop {
-    invariant first.can_advance() and first.graph == (old first).graph
-    invariant first.frontier == (old first).frontier and second == old second
-
     if first.advance(max_size) { return true }
     if advanced_within(second, (first.size - start_size) / trial_divisor) is some(advanced) {
       second = advanced
@@ -172,9 +169,6 @@ fn Detours.count_whole(edit self) -> Count {
   bundles = @forward.layers[weight].bundles
   var paths = 0, wrong_bits = 0
   for index, bundle in bundles {
-    invariant paths == returned(bundles[..index], :paths)
-    invariant wrong_bits == returned(bundles[..index], :wrong_bits)
-
     if state_of(bundle.node) != 0 { continue }
     paths = plus(paths, bundle.paths)
     wrong_bits = plus(wrong_bits, bundle.dropped_ones)

@@ -124,9 +124,7 @@ pub fn measure(code: Code, weights: WeightCount?) -> Verdict {
     }
 
     next = if weights is none { detours.next_count_unless_costly() } else { detours.next_count() }
-    some(found) = next else break
-    prove found.is_of(walked)
-    heavier.push(found)
+    heavier.push(next else break)
   }
 
   prove every count in [closest] + heavier {

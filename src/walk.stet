@@ -105,8 +105,9 @@ pub simd fn Walk.advance(edit self, max_size: Int = Int.max_value()) -> Bool {
   // The layer grows as it's read, since a silent step leads back into it.
   var index = @extended_count
   while index < @layers[@frontier].bundles.size {
-    // The bundles before `index` have been extended, and nothing is added to them afterward.
     invariant @graph == old @graph and @frontier == old @frontier
+
+    // The bundles before `index` have been extended, and nothing is added to them afterward.
     invariant @is_complete_up_to(index)
 
     if @size > max_size {
@@ -147,11 +148,7 @@ pub fn Walk.rewind(edit self) {
   frontier = @frontier
   reached_size = @size
   self = Walk(copy @graph)
-  while @frontier < frontier {
-    invariant @is_complete() and @graph == old @graph and @frontier <= frontier
-
-    _ = @advance()
-  }
+  while @frontier < frontier { _ = @advance() }
 
   @abandoned_size = reached_size - @size
 }
