@@ -962,18 +962,20 @@ test "with --brief, every distance can be checked from what's printed" (seed: u3
   var rng = random.new(seed)
   pool = List.filled_by(4, _ => model.random_code(edit rng, 4))
   codes = List.filled_by(16, index => alike_variant(pool[index % pool.size], edit rng))
-  input = List.filled_by(codes.size, index => "{index}={codes[index].notation()}").join("\n")
+
+  // No name may be a code's notation, such as 1, or its title would leave out the code.
+  input = List.filled_by(codes.size, index => "0{index}={codes[index].notation()}").join("\n")
   with_tool(() => {
     printed = run_command("rank --brief -w 1 -f -", input: input).stdout
     expect printed == brief_by_model(run_command("rank -w 1 -f -", input: input).stdout, codes)
     for index, code in codes {
       if model.is_catastrophic(code) { continue }
       case = printed.split_text("\n\n").first_where(each => {
-        each.starts_with("{index} (") or each.contains("also    {index} (")
+        each.starts_with("0{index} (") or each.contains("also    0{index} (")
       }) else panic("{index} has no case")
 
       lines = case.lines()
-      at = lines.find_where(line => line.starts_with("  also    {index} (")) else 0
+      at = lines.find_where(line => line.starts_with("  also    0{index} (")) else 0
       has_own = at + 1 < lines.size and lines[at + 1].starts_with("    input ")
       expect ones_sent_for(code, lines[if has_own { at + 1 } else { 4 }])
         == closest_by_model(code).0
