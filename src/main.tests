@@ -14,6 +14,8 @@ fn refused(message: Str) -> CommandResult {
 test "encode prints the sent bits" with scenarios {
   with_tool(() => {
     expect run_command("encode 7,5 101100") == CommandResult { stdout: "111000010111\n" }
+    expect run_command("encode 171,133/110,101 1011000000")
+      == CommandResult { stdout: "11101001000011\n" }
     expect run_command("encode 7,5 102") == refused("a message is written in 0s and 1s")
     expect run_command("encode 7,0 1") == refused("7,0: a tap pattern of 0 taps nothing")
   })
@@ -137,6 +139,54 @@ test "the printed advice and examples agree with the model" (seed: u32) with sce
   })
 }
 
+test "codes from arguments, standard input and a file are ranked together" with scenarios {
+  expected = """
+    Rate 1/2: use padded (133,171)
+
+    rank  code    states  distance  paths/bit  errors/bit    gain
+       1  padded      64        10      11.00       36.00  7.0 dB  recommended
+       2  gsm         16         7       2.00        4.00  5.4 dB  best for its size
+       3  7,5          4         5       1.00        1.00  4.0 dB  best for its size
+
+    padded (133,171): distance 10
+      weight  10  11
+      paths   11   0
+      errors  36   0
+      input   11000000
+      sends   1110100011100111
+
+    gsm (23,33): distance 7
+      weight  7   8
+      paths   2   4
+      errors  4  12
+      input   1110000
+      sends   11101010000011
+
+    7,5: distance 5
+      weight  5  6
+      paths   1  2
+      errors  1  4
+      input   100
+      sends   111011
+
+    Rate 1/1: no code can be recommended
+
+    rank  code   states  distance  paths/bit  errors/bit  gain
+       -  lossy       1         -          -           -     -  rejected: catastrophic
+
+    lossy (1,1/10,10): catastrophic, since endless 1s in the input can change just 0 sent bits
+      input   01010101010101010101010101...
+      sends   00000000000000000000000000...
+
+    """
+  input = "# From an old table\r\n\r\npadded = 554,744  # 133,171\rgsm=23,33\r\n"
+  with_tool(() => {
+    write_file("more.txt", "lossy=1,1/10,10\n")
+    expect run_command("rank --weights 2 --file - --file more.txt 7,5", input: input)
+      == CommandResult { stdout: expected }
+  })
+}
+
 test "a second --file doesn't replace the first" with scenarios {
   with_tool(() => {
     write_file("better", "171,133\n")
@@ -189,6 +239,10 @@ test "rank refuses bad input, and prints no partial report" with scenarios {
       == refused("7,5/11: a schedule needs one row for each tap pattern")
     expect run_command("rank -f -", input: "7,5\n\n7,0")
       == refused("line 3: 7,0: a tap pattern of 0 taps nothing")
+    write_file("codes.txt", "voyager=171,133\n\nuneven=7,5/11,1\n")
+    expect run_command("rank 7,5 --file codes.txt") == refused(
+      "codes.txt: line 3: uneven=7,5/11,1: a schedule's rows must all be the same length"
+    )
     write_file("binary", [u8(0xff)])
     expect run_command("rank -f codes -f binary") == refused("binary: line 1 isn't UTF-8")
     expect run_command("rank -f missing") == refused("\"missing\": no such file or folder")
@@ -206,6 +260,43 @@ test "search ranks the best code of each size" with scenarios {
     expect run_command("search --rate 2/4 --outputs 3 --window 3").stdout.contains("use 7,")
     expect run_command("search --taps 6,5")
       == CommandResult { exit_code: 1, stdout: "Every code in that family is catastrophic.\n" }
+  })
+}
+
+test "a search doesn't reduce its rate, and may leave an output unsent" with scenarios {
+  expected = """
+    Rate 1/2: use 7,7,5/11,00,11
+
+    rank  code            states  distance  paths/bit  errors/bit    gain
+       1  7,7,5/11,00,11       4         5       1.00        1.00  4.0 dB  recommended
+       2  3,3,2/11,00,11       2         3       1.00        1.00  1.8 dB  best for its size
+       3  1,1,1/11,11,00       1         2       1.00        1.00  0.0 dB  best for its size
+
+    7,7,5/11,00,11: distance 5, counts per 2 message bits
+      weight  5
+      paths   2
+      errors  2
+      input   0100
+      sends   00111011
+
+    3,3,2/11,00,11: distance 3, counts per 2 message bits
+      weight  3
+      paths   2
+      errors  2
+      input   10
+      sends   1110
+
+    1,1,1/11,11,00: distance 2, counts per 2 message bits
+      weight  2
+      paths   2
+      errors  2
+      input   01
+      sends   0011
+
+    """
+  with_tool(() => {
+    expect run_command("search --rate 2/4 --outputs 3 --window 3 --weights 1")
+      == CommandResult { stdout: expected }
   })
 }
 

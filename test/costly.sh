@@ -24,8 +24,46 @@ taps=$taps,16270166103,11215631117,12206667603
 rank "$taps/$(repeat 100000000, 9)100000000"
 expect_counts '6 7' '1 10' '37 342'
 
-rank "4234553,6234553/1$(repeat 0 23)$(repeat 1 24),$(repeat 1 24)$(repeat 0 24)"
-expect_counts '4 5' '15 1137' '1039 137699'
+# The default stops at four weights here, since the fifth looks costly before it's begun.
+code=51202215,66575563/1111111,1000000
+rank $code
+diff - wide <<END
+Rate 7/8: use $code
+
+rank  code                                states  distance  paths/bit  errors/bit    gain
+   1  51202215,66575563/1111111,1000000  8388608         8       0.43        7.71  8.5 dB  recommended
+
+$code: distance 8, counts per 7 message bits
+  weight   8     9     10      11
+  paths    3    81    959   10826
+  errors  54  2413  32647  431329
+  input   000010101111110100001100101011011110011000000000001100010011100000000000000000000000
+  sends   000001000000000000000000000000000001000000000000000100000000000000000000000000101100000000000011
+END
+
+# It stops at two here. The third looks cheap, but outgrows the room.
+code="4234553,6234553/1$(repeat 0 23)$(repeat 1 24),$(repeat 1 24)$(repeat 0 24)"
+rank "gappy=$code"
+diff - wide <<END
+Rate 48/49: use gappy ($code)
+
+rank  code    states  distance  paths/bit  errors/bit    gain
+   1  gappy  1048576         4       0.31       21.65  5.9 dB  recommended
+
+gappy ($code): distance 4, counts per 48 message bits
+  weight     4       5
+  paths     15    1137
+  errors  1039  137699
+  input   000000000001111010111011100000000000000000000
+  sends   0000000000001000000100000000010000000000000001
+END
+
+# A weight that's asked for is counted, though the default takes it to be costly.
+code=36264051521,34430236107/110,101
+rank $code
+grep -qx ' weight [0-9]* [0-9]* [0-9]*' out
+rank --weights 4 $code
+grep -qx ' weight [0-9]* [0-9]* [0-9]* [0-9]*' out
 
 # These are systematic: they send each message bit as it is, and a parity now and then.
 for weights in --weights=1 ''; do
