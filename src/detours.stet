@@ -25,15 +25,22 @@ pub data Count { weight: Int, paths: Int, wrong_bits: Int }
 // The two halves of a detour.
 data Meeting { forward: Link, backward: Link }
 
-// This many bundles take about 750 MB and a few seconds.
-const usual_room = 1 << 24
+// This is the whole rule for when a count is costly. It is if it passes either limit, and both are
+// numbers of bundles, so that every machine counts the same weights.
+pub data CostLimits {
+  // A count isn't begun if both walks are guessed to need more than this. For a long window at a
+  // high rate, each weight takes many times the memory of the last, so this stops them early.
+  guess: Int = 1 << 18,
+
+  // Silent steps can make a count far larger than its guess, so one that's begun is given up if the
+  // two walks outgrow this between them. That's about 750 MB, and a few seconds.
+  room: Int = 1 << 24,
+}
 
 pub type Detours {
   forward: Walk,
   backward: Walk,
-
-  // A count is costly if the two walks need more bundles than this between them.
-  room: Int,
+  limits: CostLimits,
   first_meeting: Meeting? = none,
 }
 
@@ -52,19 +59,19 @@ pub spec fn Count.is_of(self, graph: Graph) -> Bool {
 }
 
 // The graph mustn't be catastrophic, or there would be no end of detours to count.
-pub fn Detours.new(take graph: Graph, room: Int = usual_room) -> Detours {
+pub fn Detours.new(take graph: Graph, limits: CostLimits = CostLimits {}) -> Detours {
   proved require is_sound(graph)
   claim if succeeds {
     result.is_ready() and result.graph() == old graph and result.last_weight() == 0
   }
 
   var backward = Walk(graph.reversed()), forward = Walk(graph)
-  _ = advance_either(edit backward, edit forward, room, is_required: true)
-  Detours { forward, backward, room }
+  _ = advance_either(edit backward, edit forward, limits.room, is_required: true)
+  Detours { forward, backward, limits }
 }
 
 // Counts the detours of the next weight, starting with 1, whatever it costs.
-pub fn Detours.next_count(edit self) -> Count {
+fn Detours.next_count(edit self) -> Count {
   proved require @is_ready()
   claim if succeeds { @has_counted(old self, result) }
 
@@ -72,15 +79,16 @@ pub fn Detours.next_count(edit self) -> Count {
   @count()
 }
 
-// The same, but it gives up if that turns out to be costly. No more can be counted after that.
-pub fn Detours.next_count_unless_costly(edit self) -> Count? {
+// The same, but it gives up if the count is costly. No more can be counted after that.
+fn Detours.next_count_unless_costly(edit self) -> Count? {
   proved require @is_ready()
   claim if succeeds and result is some(count) { @has_counted(old self, count) }
 
+  if min(@forward.next_cost(), @backward.next_cost()) > @limits.guess { return none }
   if @advance(is_required: false) { @count() } else { none }
 }
 
-pub spec fn Detours.has_counted(self, before: Detours, count: Count) -> Bool {
+spec fn Detours.has_counted(self, before: Detours, count: Count) -> Bool {
   @is_ready()
     and @graph() == before.graph()
     and count.is_of(@graph())
@@ -98,9 +106,9 @@ fn Detours.advance(edit self, is_required: Bool) -> Bool {
   }
 
   if @forward.next_cost() < @backward.next_cost() {
-    advance_either(edit @forward, edit @backward, @room, is_required)
+    advance_either(edit @forward, edit @backward, @limits.room, is_required)
   } else {
-    advance_either(edit @backward, edit @forward, @room, is_required)
+    advance_either(edit @backward, edit @forward, @limits.room, is_required)
   }
 }
 
@@ -240,9 +248,6 @@ simd fn Detours.count_halves(edit self) -> Count {
   Count { weight, paths, wrong_bits }
 }
 
-// About the least number of bundles that the next count will take.
-pub fn Detours.next_cost(self) -> Int { min(@forward.next_cost(), @backward.next_cost()) }
-
 // Skips the weights that have no detours.
 pub fn Detours.next_nonzero_count(edit self) -> Count {
   proved require @is_ready()
@@ -261,6 +266,51 @@ pub fn Detours.next_nonzero_count(edit self) -> Count {
     count = @next_count()
     if count.paths > 0 { return count }
   }
+}
+
+// Counts this many more weights, whatever they cost.
+pub fn Detours.next_counts(edit self, weights: Int) -> List<Count> {
+  proved require @is_ready() and weights >= 0
+  claim if succeeds { result.size == weights and (old self).goes_on_with(result) }
+
+  var counts = List<Count>()
+  while counts.size < weights {
+    invariant @is_after(old self, counts)
+
+    counts.push(@next_count())
+  }
+
+  counts
+}
+
+// The same, but it stops at the first that's costly. No more can be counted after that.
+pub fn Detours.next_counts_until_costly(edit self, weights: Int) -> List<Count> {
+  proved require @is_ready()
+  claim if succeeds { (old self).goes_on_with(result) }
+
+  var counts = List<Count>()
+  while counts.size < weights {
+    invariant @is_after(old self, counts)
+
+    counts.push(@next_count_unless_costly() else break)
+  }
+
+  counts
+}
+
+// Tests that these are the right counts for the weights after the last, in order.
+pub spec fn Detours.goes_on_with(self, counts: [Count]) -> Bool {
+  every index, count in counts {
+    count.is_of(@graph()) and count.weight == @last_weight() + 1 + index
+  }
+}
+
+// Tests that it has made just these counts since `before`, and can make more.
+spec fn Detours.is_after(self, before: Detours, counts: [Count]) -> Bool {
+  @is_ready()
+    and @graph() == before.graph()
+    and @last_weight() == before.last_weight() + counts.size
+    and before.goes_on_with(counts)
 }
 
 // Returns the message of a lightest detour, or none if no detour has been counted yet. It starts at

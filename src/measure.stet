@@ -78,6 +78,10 @@ pub spec fn stays_silent(code: Code, example: Runaway) -> Bool {
 // The number of weights to count, starting with the distance.
 pub type WeightCount = Int where it >= 1, "must be at least 1"
 
+// A ranking needs only the first, so the others are left out from one that's costly. `CostLimits`
+// in detours.stet says when that is.
+const usual_weights = 5
+
 // A catastrophic code's example goes on for long enough to show that its 1s keep coming.
 fn silent_bits_shown(code: Code) -> Size { max(24, code.window + code.period()) }
 
@@ -115,16 +119,10 @@ pub fn measure(code: Code, weights: WeightCount?) -> Verdict {
     panic("the encoder disagrees with the state graph")
   }
 
-  var heavier = List<Count>()
-  while is_worth_counting(1 + heavier.size, weights, detours.next_cost()) {
-    invariant detours.is_ready() and detours.graph() == walked
-    invariant detours.last_weight() == closest.weight + heavier.size
-    invariant every index, count in heavier {
-      count.is_of(walked) and count.weight == closest.weight + 1 + index
-    }
-
-    next = if weights is none { detours.next_count_unless_costly() } else { detours.next_count() }
-    heavier.push(next else break)
+  heavier = if weights is some(asked) {
+    detours.next_counts(asked - 1)
+  } else {
+    detours.next_counts_until_costly(usual_weights - 1)
   }
 
   prove every count in [closest] + heavier {
@@ -134,17 +132,6 @@ pub fn measure(code: Code, weights: WeightCount?) -> Verdict {
   }
 
   :sound(Profile { code, closest, heavier, example })
-}
-
-const usual_weights = 5
-const max_usual_cost = 1 << 18
-
-// For a long window at a high rate, each weight takes many times the memory of the last, and five
-// could take hundreds of gigabytes. A ranking needs only the first, so by default it stops early.
-// `next_cost` is only the least that a weight will take, so one that's begun may still be given up.
-fn is_worth_counting(counted: Int, asked: WeightCount?, next_cost: Int) -> Bool {
-  if asked is some(weights) { return counted < weights }
-  counted < usual_weights and next_cost <= max_usual_cost
 }
 
 pub fn Profile.spectrum(self) -> List<Count> { [@closest] + @heavier }

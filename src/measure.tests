@@ -144,10 +144,8 @@ test "a longer code's counts double when it's mirrored and its schedule is writt
   })
 }
 
-test "by default it counts five weights unless they're costly, but a request is always met" {
+test "by default it counts five weights" {
   expect measure(Code.parse("171,133"), none) is :sound(profile) and profile.spectrum().size == 5
-  expect not is_worth_counting(1, none, max_usual_cost + 1)
-  expect is_worth_counting(1, 2, max_usual_cost + 1)
 }
 
 test "a code with fewer weights counted isn't like one with more" {
