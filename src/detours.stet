@@ -66,7 +66,10 @@ pub fn Detours.new(take graph: Graph, limits: CostLimits = CostLimits {}) -> Det
   }
 
   var backward = Walk(graph.reversed()), forward = Walk(graph)
-  _ = advance_either(edit backward, edit forward, limits.room, is_required: true)
+
+  // The walks cover the weights below the sum of their frontiers, and each count moves one of them
+  // on by 1. No detour weighs 0, so this step passes that weight, and the first count is of 1.
+  advance_at_any_cost(edit backward, edit forward, limits.room)
   Detours { forward, backward, limits }
 }
 
@@ -75,7 +78,12 @@ fn Detours.next_count(edit self) -> Count {
   proved require @is_ready()
   claim if succeeds { @has_counted(old self, result) }
 
-  _ = @advance(is_required: true)
+  if @is_forward_cheaper() {
+    advance_at_any_cost(edit @forward, edit @backward, @limits.room)
+  } else {
+    advance_at_any_cost(edit @backward, edit @forward, @limits.room)
+  }
+
   @count()
 }
 
@@ -85,7 +93,13 @@ fn Detours.next_count_unless_costly(edit self) -> Count? {
   claim if succeeds and result is some(count) { @has_counted(old self, count) }
 
   if min(@forward.next_cost(), @backward.next_cost()) > @limits.guess { return none }
-  if @advance(is_required: false) { @count() } else { none }
+  has_advanced = if @is_forward_cheaper() {
+    advance_in_room(edit @forward, edit @backward, @limits.room)
+  } else {
+    advance_in_room(edit @backward, edit @forward, @limits.room)
+  }
+
+  if has_advanced { @count() } else { none }
 }
 
 spec fn Detours.has_counted(self, before: Detours, count: Count) -> Bool {
@@ -95,20 +109,25 @@ spec fn Detours.has_counted(self, before: Detours, count: Count) -> Bool {
     and count.weight == @last_weight() == before.last_weight() + 1
 }
 
-// Moves one of the frontiers on, or returns false if it gave up.
-fn Detours.advance(edit self, is_required: Bool) -> Bool {
-  proved require @is_ready()
-  claim if succeeds and is_required { result }
-  claim if succeeds and result {
-    @is_ready()
-      and @graph() == (old self).graph()
-      and @last_weight() == (old self).last_weight() + 1 >= 1
-  }
+fn Detours.is_forward_cheaper(self) -> Bool { @forward.next_cost() < @backward.next_cost() }
 
-  if @forward.next_cost() < @backward.next_cost() {
-    advance_either(edit @forward, edit @backward, @limits.room, is_required)
-  } else {
-    advance_either(edit @backward, edit @forward, @limits.room, is_required)
+// Advances one of the walks, or returns false if the two would outgrow the room.
+fn advance_in_room(edit first: Walk, edit second: Walk, room: Int) -> Bool {
+  proved require first.is_complete() and second.is_complete()
+  claim if succeeds and result { has_one_advanced(old first, old second, first, second) }
+
+  advance_either(edit first, edit second, start_size: first.size, max_size: room - second.size)
+}
+
+// The same, but each time that neither walk will do, it lets the first grow twice as large.
+fn advance_at_any_cost(edit first: Walk, edit second: Walk, room: Int) {
+  proved require first.is_complete() and second.is_complete()
+  claim if succeeds { has_one_advanced(old first, old second, first, second) }
+
+  start_size = first.size
+  var max_size = room - second.size
+  while not advance_either(edit first, edit second, start_size, max_size) {
+    max_size = 2 * first.size
   }
 }
 
@@ -116,32 +135,31 @@ fn Detours.advance(edit self, is_required: Bool) -> Bool {
 // both directions.
 const trial_divisor = 8
 
-// Advances the first walk, unless it outgrows the room and the second turns out to be far cheaper.
-// If neither will do and it's required, it tries again with twice the room.
-fn advance_either(edit first: Walk, edit second: Walk, room: Int, is_required: Bool) -> Bool {
-  proved require first.is_complete() and second.is_complete()
-  claim if succeeds and is_required { result }
-  claim if succeeds and result {
-    first.is_complete()
+// Advances the first walk, unless it outgrows `max_size` and the second turns out to be far
+// cheaper. If neither will do, it returns false, and another call can carry on. `start_size` is the
+// first walk's size before the first of those calls.
+fn advance_either(edit first: Walk, edit second: Walk, start_size: Int, max_size: Int) -> Bool {
+  proved require first.can_advance() and second.is_complete()
+  claim if succeeds and result { has_one_advanced(old first, old second, first, second) }
+  claim if succeeds and not result {
+    first.can_advance()
       and first.graph == (old first).graph
-      and second.is_complete()
-      and second.graph == (old second).graph
-      and first.frontier + second.frontier == (old first).frontier + (old second).frontier + 1
+      and first.frontier == (old first).frontier
+      and second == old second
   }
 
-  start_size = first.size
-  var max_size = room - second.size
-  loop {
-    if first.advance(max_size) { return true }
-    if advanced_within(second, (first.size - start_size) / trial_divisor) is some(advanced) {
-      second = advanced
-      first.rewind()
-      return true
-    }
+  if first.advance(max_size) { return true }
+  second = advanced_within(second, (first.size - start_size) / trial_divisor) else return false
+  first.rewind()
+  true
+}
 
-    if not is_required { return false }
-    max_size = 2 * first.size
-  }
+spec fn has_one_advanced(old_first: Walk, old_second: Walk, first: Walk, second: Walk) -> Bool {
+  first.is_complete()
+    and first.graph == old_first.graph
+    and second.is_complete()
+    and second.graph == old_second.graph
+    and first.frontier + second.frontier == old_first.frontier + old_second.frontier + 1
 }
 
 // Advances a copy of the walk, or returns none if that would outgrow `max_size`.

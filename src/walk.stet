@@ -174,6 +174,10 @@ inline fn Walk.extend(edit self, bundle: Bundle, index: Int, bit: Bool) {
 }
 
 // A guide to how much work the next `advance` will be. Silent steps can make it far more.
+//
+// A walk that was rewound has the same few bundles at its frontier that made it look cheap, but is
+// known to need at least those that it gave up. Without them, it would be chosen again at every
+// weight, and outgrow its room each time.
 pub fn Walk.next_cost(self) -> Int { max(@layers[@frontier].bundles.size, @abandoned_size) }
 
 // The message bits of a path, and the column at which it starts.
