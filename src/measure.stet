@@ -6,7 +6,7 @@ import ./code { Code }
 import ./detours { Count, Detours }
 import ./graph { Graph }
 import ./runaway { Runaway }
-import ./silence { hidden_one_is_unsafe, is_safe, reach, sound_graph_is_safe }
+import ./silence { hidden_one_is_unsafe, is_safe, is_sound, reach, sound_graph_is_safe }
 
 pub type Verdict = sound(Profile) | catastrophic(Runaway)
 
@@ -99,15 +99,32 @@ pub fn measure(code: Code, weights: WeightCount?) -> Verdict {
   }
 
   graph = Graph(code)
-  shown = silent_bits_shown(code)
-  if runaway.find(graph, 2 * reach(code) + shown) is some(long) {
-    example = Runaway { lead_in: long.lead_in, silent: long.silent.first_items(shown) }
-    if not (shows_catastrophe(code, long) and is_silent(code, example)) {
-      panic("the encoder disagrees with the test for catastrophe")
-    }
+  if find_catastrophe(code, graph) is some(example) { return :catastrophic(example) }
+  :sound(Profile(code, graph, weights))
+}
 
-    return :catastrophic(example)
+// Returns an example that the encoder has confirmed, or none if the code isn't catastrophic.
+fn find_catastrophe(code: Code, graph: Graph) -> Runaway? {
+  claim if result is some(example) {
+    not is_safe(code) and stays_silent(code, example)
+  } else {
+    is_sound(graph)
   }
+
+  shown = silent_bits_shown(code)
+  long = try runaway.find(graph, 2 * reach(code) + shown)
+  example = Runaway { lead_in: long.lead_in, silent: long.silent.first_items(shown) }
+  if not (shows_catastrophe(code, long) and is_silent(code, example)) {
+    panic("the encoder disagrees with the test for catastrophe")
+  }
+
+  example
+}
+
+fn Profile.new(code: Code, take graph: Graph, weights: WeightCount?) -> Profile {
+  proved require graph.is_of(code) and is_sound(graph)
+  claim if succeeds { result.code == code }
+  claim if succeeds and weights is some(asked) { 1 + result.heavier.size == asked }
 
   proof sound_graph_is_safe(code, graph)
   spec walked = graph
@@ -131,7 +148,7 @@ pub fn measure(code: Code, weights: WeightCount?) -> Verdict {
     graph_counts_are_exact(code, walked, count.weight)
   }
 
-  :sound(Profile { code, closest, heavier, example })
+  Profile { code, closest, heavier, example }
 }
 
 pub fn Profile.spectrum(self) -> List<Count> { [@closest] + @heavier }
