@@ -80,6 +80,13 @@ pub fn detours_by_weight(code: Code, max_weight: Int) -> List<(Int, Int)> {
   totals
 }
 
+// Returns the distance of a code that isn't catastrophic, and its number of closest paths.
+pub fn closest(code: Code) -> (Int, Int) {
+  totals = detours_by_weight(code, code.taps.size * code.window)
+  distance = totals.find_where(total => total.0 > 0) else panic("a lone 1 is a detour")
+  (distance, totals[distance].0)
+}
+
 // Returns the bound on the bit error rate, at an Eb/N0 in hundredths of a dB.
 pub fn bound(code: Code, level: Int) -> F64 {
   var distance = 1
