@@ -4,6 +4,7 @@ import server/scenarios { CommandResult, run_command, write_file }
 import /src/code { Code, parse_bits }
 import /src/main { refused, with_tool }
 import /src/model
+import ./names { file_of, index_of, title_of }
 
 // Returns the number of 1s that the code sends for the bits on a report's `input` line.
 fn ones_sent_for(code: Code, line: Str) -> Int {
@@ -18,7 +19,7 @@ fn brief_by_model(full: Str, codes: [Code]) -> Text {
   for paragraph in full.trim_suffix("\n").split_text("\n\n") {
     lines = paragraph.lines()
     if lines[0].cut_text(": distance ") is (title, some(rest)) {
-      code = codes[title.cut(' ').0.to_int() else panic("a name is an index")]
+      code = codes[index_of(title)]
       shared = "{code.rate()} {code.states()} {code.period()} {lines[1..4].join("\n")}"
       if places.get(shared) is some(place) {
         is_fit = "{ones_sent_for(code, paragraphs[place].lines()[4])}" == rest.cut(',').0
@@ -359,7 +360,7 @@ test "--brief folds the cases that are alike, and changes nothing else" (seed: u
   var rng = random.new(seed)
   pool = List.filled_by(12, _ => model.random_code(edit rng, 3))
   codes = List.filled_by(16, _ => pool[rng.below(pool.size)])
-  input = List.filled_by(codes.size, index => "{index}={codes[index].notation()}").join("\n")
+  input = file_of(codes)
   options = ["", "-w 1", "-w 2 --ber 1e-5", "-w 1 --ber 1e-5 --ebn0 6"][rng.below(4)]
   with_tool(() => {
     full = run_command("rank -f - {options}", input: input)
@@ -373,20 +374,19 @@ test "with --brief, every distance can be checked from what's printed" (seed: u3
   var rng = random.new(seed)
   pool = List.filled_by(4, _ => model.random_code(edit rng, 4))
   codes = List.filled_by(16, index => alike_variant(pool[index % pool.size], edit rng))
-
-  // No name may be a code's notation, such as 1, or its title would leave out the code.
-  input = List.filled_by(codes.size, index => "0{index}={codes[index].notation()}").join("\n")
+  input = file_of(codes)
   with_tool(() => {
     printed = run_command("rank --brief -w 1 -f -", input: input).stdout
     expect printed == brief_by_model(run_command("rank -w 1 -f -", input: input).stdout, codes)
     for index, code in codes {
       if model.is_catastrophic(code) { continue }
-      case = printed.split_text("\n\n").first_where(each => {
-        each.starts_with("0{index} (") or each.contains("also    0{index} (")
-      }) else panic("{index} has no case")
+      title = title_of(index, code)
+      case = printed.split_text("\n\n")
+          .first_where(each => { each.starts_with(title) or each.contains("also    {title}") })
+        else panic("{index} has no case")
 
       lines = case.lines()
-      at = lines.find_where(line => line.starts_with("  also    0{index} (")) else 0
+      at = lines.find_where(line => line.starts_with("  also    {title}")) else 0
       has_own = at + 1 < lines.size and lines[at + 1].starts_with("    input ")
       expect ones_sent_for(code, lines[if has_own { at + 1 } else { 4 }]) == model.closest(code).0
     }

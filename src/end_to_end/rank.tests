@@ -4,6 +4,7 @@ import server/scenarios { CommandResult, run_command, write_file }
 import /src/code { bits_text, parse_bits }
 import /src/main { refused, with_tool }
 import /src/model
+import ./names { file_of, index_of, name_of, named, title_of }
 
 // Returns the text after a label in the lines that follow the case's title.
 fn case_line(printed: Str, name: Str, label: Str) -> Text {
@@ -86,29 +87,27 @@ test "the advice says which code it means, when a catastrophic one has the same 
 test "the printed advice and examples agree with the model" (seed: u32) with scenarios {
   var rng = random.new(seed)
   codes = List.filled_by(8, _ => model.random_code(edit rng, 3))
-  lines = List.filled_by(codes.size, index => "c{index}={codes[index].notation()}")
   with_tool(() => {
-    outcome = run_command("rank -w 1 -f -", input: lines.join("\n"))
+    outcome = run_command("rank -w 1 -f -", input: file_of(codes))
     expect outcome.exit_code == if codes.all(code => model.is_catastrophic(code)) { 1 } else { 0 }
     for index, code in codes {
-      input = parse_bits(case_line(outcome.stdout, "c{index}", "input")) else panic("it's bits")
-      sends = case_line(outcome.stdout, "c{index}", "sends")
+      input = parse_bits(case_line(outcome.stdout, name_of(index), "input")) else panic("it's bits")
+      sends = case_line(outcome.stdout, name_of(index), "sends")
       expect sends == bits_text(code.encode(input))
-      title = "\nc{index} ({code.notation()}): "
+      title = "\n{title_of(index, code)}: "
       if model.is_catastrophic(code) {
         expect outcome.stdout.contains(
           "{title}catastrophic, since endless 1s in the input can change just {sends.count("1")} sent"
         )
-        expect not outcome.stdout.contains("use c{index}")
+        expect not outcome.stdout.contains("use {name_of(index)}")
         continue
       }
 
       (distance, paths) = model.closest(code)
       expect outcome.stdout.contains("{title}distance {distance}") and sends.count("1") == distance
 
-      advice =
-        outcome.stdout.cut_text("Rate {code.rate()}: use c").1 else panic("there's no advice")
-      advised = codes[advice.cut(' ').0.to_int() else panic("a name ends with its index")]
+      advice = outcome.stdout.cut_text("Rate {code.rate()}: use ").1 else panic("there's no advice")
+      advised = codes[index_of(advice)]
       (best_distance, best_paths) = model.closest(advised)
       expect advised.rate() == code.rate()
       expect (-best_distance, best_paths * code.period()) <= (-distance, paths * advised.period())
@@ -182,10 +181,7 @@ test "every candidate is ranked, however they're spread over arguments and files
     with scenarios {
   var rng = random.new(seed)
   groups = List.filled_by(1 + rng.below(5), group => {
-    List.filled_by(
-      rng.below(4),
-      index => "c{group}{index}={model.random_code(edit rng, 3).notation()}",
-    )
+    List.filled_by(rng.below(4), index => named(10 * group + index, model.random_code(edit rng, 3)))
   })
 
   ending = each("\n", "\r\n", "\r")
