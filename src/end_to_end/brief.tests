@@ -5,33 +5,33 @@ import /src/code { Code, parse_bits }
 import /src/main { refused, with_tool }
 import /src/model
 import ./names { file_of, index_of, title_of }
+import ./printed { case_of, paragraphs_of, read_case }
 
-// Returns the number of 1s that the code sends for the bits on a report's `input` line.
-fn ones_sent_for(code: Code, line: Str) -> Int {
-  ["input", bits] = line.words().list() else panic("there's no input in {line}")
-  code.encode(parse_bits(bits) else panic("an input is bits")).count(bit => bit)
+fn ones_sent_for(code: Code, input: Str) -> Int {
+  code.encode(parse_bits(input) else panic("an input is bits")).count(bit => bit)
 }
+
+// A case that later codes can share, and its place among the paragraphs.
+data SharedCase { place: Int, input: Text }
 
 // Works out what --brief should print from the text of a run without it, whose codes are named by
 // their indexes.
 fn brief_by_model(full: Str, codes: [Code]) -> Text {
-  var paragraphs = List<Text>(), places = Map<Text, Int>()
-  for paragraph in full.trim_suffix("\n").split_text("\n\n") {
-    lines = paragraph.lines()
-    if lines[0].cut_text(": distance ") is (title, some(rest)) {
-      code = codes[index_of(title)]
-      shared = "{code.rate()} {code.states()} {code.period()} {lines[1..4].join("\n")}"
-      if places.get(shared) is some(place) {
-        is_fit = "{ones_sent_for(code, paragraphs[place].lines()[4])}" == rest.cut(',').0
-        paragraphs[place].add("\n  also    {title}")
-        if not is_fit {
-          paragraphs[place].add("\n    input {lines[4].trim_prefix("  input   ")}")
+  var paragraphs = List<Text>(), shared_cases = Map<Text, SharedCase>()
+  for paragraph in paragraphs_of(full) {
+    if read_case(paragraph) is some(case) and case.distance() is some(distance) {
+      code = codes[index_of(case.title)]
+      in_common = "{code.rate()} {code.states()} {code.period()} {case.counts.join("\n")}"
+      if shared_cases.get(in_common) is some(first) {
+        paragraphs[first.place].add("\n  also    {case.title}")
+        if ones_sent_for(code, first.input) != distance {
+          paragraphs[first.place].add("\n    input {case.input}")
         }
 
         continue
       }
 
-      places[shared] = paragraphs.size
+      shared_cases[in_common] = SharedCase { place: paragraphs.size, input: case.input }
     }
 
     paragraphs.push(paragraph)
@@ -376,19 +376,12 @@ test "with --brief, every distance can be checked from what's printed" (seed: u3
   codes = List.filled_by(16, index => alike_variant(pool[index % pool.size], edit rng))
   input = file_of(codes)
   with_tool(() => {
-    printed = run_command("rank --brief -w 1 -f -", input: input).stdout
-    expect printed == brief_by_model(run_command("rank -w 1 -f -", input: input).stdout, codes)
+    brief = run_command("rank --brief -w 1 -f -", input: input).stdout
+    expect brief == brief_by_model(run_command("rank -w 1 -f -", input: input).stdout, codes)
     for index, code in codes {
       if model.is_catastrophic(code) { continue }
       title = title_of(index, code)
-      case = printed.split_text("\n\n")
-          .first_where(each => { each.starts_with(title) or each.contains("also    {title}") })
-        else panic("{index} has no case")
-
-      lines = case.lines()
-      at = lines.find_where(line => line.starts_with("  also    {title}")) else 0
-      has_own = at + 1 < lines.size and lines[at + 1].starts_with("    input ")
-      expect ones_sent_for(code, lines[if has_own { at + 1 } else { 4 }]) == model.closest(code).0
+      expect ones_sent_for(code, case_of(brief, title).input_for(title)) == model.closest(code).0
     }
   })
 }

@@ -5,13 +5,7 @@ import /src/code { bits_text, parse_bits }
 import /src/main { refused, with_tool }
 import /src/model
 import ./names { file_of, index_of, name_of, named, title_of }
-
-// Returns the text after a label in the lines that follow the case's title.
-fn case_line(printed: Str, name: Str, label: Str) -> Text {
-  case = printed.cut_text("\n{name} (").1 else panic("{name} has no case")
-  (case.cut_text("  {label}   ").1 else panic("{name} has no {label}")).cut('\n').0
-    .trim_suffix("...")
-}
+import ./printed { advice_in, case_of }
 
 test "rank prints a table for each rate, and each code's weakest case" with scenarios {
   expected = """
@@ -91,23 +85,23 @@ test "the printed advice and examples agree with the model" (seed: u32) with sce
     outcome = run_command("rank -w 1 -f -", input: file_of(codes))
     expect outcome.exit_code == if codes.all(code => model.is_catastrophic(code)) { 1 } else { 0 }
     for index, code in codes {
-      input = parse_bits(case_line(outcome.stdout, name_of(index), "input")) else panic("it's bits")
-      sends = case_line(outcome.stdout, name_of(index), "sends")
-      expect sends == bits_text(code.encode(input))
-      title = "\n{title_of(index, code)}: "
+      title = title_of(index, code)
+      case = case_of(outcome.stdout, title)
+      expect case.title == title
+      expect case.sends == bits_text(code.encode(parse_bits(case.input) else panic("it's bits")))
+      ones = case.sends.count("1")
       if model.is_catastrophic(code) {
-        expect outcome.stdout.contains(
-          "{title}catastrophic, since endless 1s in the input can change just {sends.count("1")} sent"
+        expect case.verdict.starts_with(
+          "catastrophic, since endless 1s in the input can change just {ones} sent"
         )
         expect not outcome.stdout.contains("use {name_of(index)}")
         continue
       }
 
       (distance, paths) = model.closest(code)
-      expect outcome.stdout.contains("{title}distance {distance}") and sends.count("1") == distance
+      expect case.distance() == distance and ones == distance
 
-      advice = outcome.stdout.cut_text("Rate {code.rate()}: use ").1 else panic("there's no advice")
-      advised = codes[index_of(advice)]
+      advised = codes[index_of(advice_in(outcome.stdout, "{code.rate()}"))]
       (best_distance, best_paths) = model.closest(advised)
       expect advised.rate() == code.rate()
       expect (-best_distance, best_paths * code.period()) <= (-distance, paths * advised.period())

@@ -4,13 +4,14 @@ import server/scenarios { CommandResult, run_command }
 import /src/code { Code }
 import /src/main { budget_of, refused, with_tool }
 import /src/model
+import ./printed { cases_in }
 
 const search_caveat =
   "Only the codes listed have a budget, and another in the family may need less\n"
 
-// Returns the codes that have a case in a search's report.
-fn winners_in(printed: Str) -> List<Text> {
-  printed.lines().filter(line => line.contains(": distance ")).map(line => Text(line.cut(':').0))
+// Returns the codes that have a distance in a search's report.
+fn winners_in(report: Str) -> List<Text> {
+  cases_in(report).filter(case => case.distance() is not none).map(case => case.title)
 }
 
 // Tries every schedule for two taps that sends three bits in two columns.
