@@ -2,16 +2,15 @@
 import cli
 import io
 import system
-import ./budget { Budget }
 import ./budget_report
 import ./candidates { BadCandidate }
 import ./code { Code, Window, bits_text, parse_bits, taps_text }
+import ./comparison { Comparison }
 import ./family { Family }
-import ./goal { Goal }
+import ./goal
 import ./layer { TooManyPaths }
 import ./measure { WeightCount }
 import ./ranking { Candidate }
-import ./report
 import ./search
 
 // Measures and ranks convolutional codes. A code is its taps in octal, as in 171,133, and may end
@@ -73,11 +72,20 @@ fn run(command: Command) -> Outcome {
 }
 
 fn run_rank(codes: [Text], options: RankOptions) -> Outcome {
+  claim if succeeds {
+    any Comparison.new(_, counted, _) returned comparison {
+      counted == options.weights
+        and result.output == comparison.text(options.is_brief)
+        and (result.exit_code == 0) == comparison.has_usable_code()
+    }
+  }
+
   wanted = goal.parse(options.ber, options.ebn0)
   var all = codes.map(text => candidates.parse(text))
   for file in options.files { all.append(read_candidates(file)) }
   if all.is_empty() { fail Refusal { message: "there are no codes to rank" } }
-  compare(all, options.weights, wanted, options.is_brief)
+  comparison = Comparison(all, options.weights, wanted)
+  Outcome { output: comparison.text(options.is_brief), exit_code: exit_code(comparison) }
 }
 
 fn read_candidates(file: cli.FileOrDash) -> List<Candidate> {
@@ -124,7 +132,12 @@ fn run_search(options: SearchOptions) -> Outcome {
     return Outcome { output: "Every code in that family is catastrophic.\n", exit_code: 1 }
   }
 
-  var outcome = compare(winners, options.weights, wanted, is_brief: false)
+  comparison = Comparison(winners, options.weights, wanted)
+  var outcome = Outcome {
+    output: comparison.text(is_brief: false),
+    exit_code: exit_code(comparison),
+  }
+
   if not preface.is_empty() { outcome.output.insert(0, "{preface}\n") }
   if wanted?.ebn0 is not none { outcome.output.add(budget_report.search_caveat) }
   outcome
@@ -148,44 +161,8 @@ fn families(options: SearchOptions) -> List<Family> {
   })
 }
 
-fn compare(all: [Candidate], weights: WeightCount?, wanted: Goal?, is_brief: Bool) -> Outcome {
-  claim if succeeds {
-    any ranking.rank(given, counted) returned standings {
-      given == all
-        and counted == weights
-        and report.text(standings, is_brief).bytes.is_prefix_of(result.output)
-        and (wanted is not none or result.output == report.text(standings, is_brief))
-    }
-  }
-
-  claim if succeeds and wanted?.ebn0 is none {
-    any ranking.rank(_) returned standings {
-      (result.exit_code == 0) == standings.any(each => each.ranked.size > 0)
-    }
-  }
-
-  claim if succeeds and wanted is some(asked) {
-    any ranking.rank(_) returned standings {
-      budgets = standings.map(each => Budget(each, asked))
-      result.output == "{report.text(standings, is_brief)}\n{budget_report.text(budgets, asked)}"
-        and if asked.ebn0 is not none {
-          (result.exit_code == 0) == budgets.any(each => each.smallest_enough() is not none)
-        }
-    }
-  }
-
-  standings = ranking.rank(all, weights)
-  var output = report.text(standings, is_brief)
-  var is_any_fit = standings.any(each => not each.ranked.is_empty())
-  if wanted is some(asked) {
-    budgets = standings.map(each => Budget(each, asked))
-    output.add("\n{budget_report.text(budgets, asked)}")
-    if asked.ebn0 is not none {
-      is_any_fit = budgets.any(each => each.entries.any(entry => entry.is_enough()))
-    }
-  }
-
-  Outcome { output, exit_code: if is_any_fit { 0 } else { 1 } }
+fn exit_code(comparison: Comparison) -> u8 {
+  if comparison.has_usable_code() { 0 } else { 1 }
 }
 
 fn run_encode(notation: Str, bits: Str) -> Outcome {
