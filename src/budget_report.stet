@@ -5,10 +5,6 @@ import ./budget { Budget, Entry, by_needs }
 import ./goal { Goal }
 import ./report
 
-// This follows a search's closing line. Its winners were chosen by rank, and not by what they need.
-pub const search_caveat =
-  "Only the codes listed have a budget, and another in the family may need less\n"
-
 pub fn text(budgets: [Budget], goal: Goal) -> Text {
   if goal.ebn0 is none { return summary(budgets, goal) }
   "{summary(budgets, goal)}\n{budgets.map(budget => closing_line(budget)).join("")}"

@@ -2,9 +2,8 @@
 import cli
 import io
 import system
-import ./budget_report
 import ./candidates { BadCandidate }
-import ./code { Code, Window, bits_text, parse_bits, taps_text }
+import ./code { Code, Window, bits_text, parse_bits }
 import ./comparison { Comparison }
 import ./family { Family }
 import ./goal
@@ -12,6 +11,7 @@ import ./layer { TooManyPaths }
 import ./measure { WeightCount }
 import ./ranking { Candidate }
 import ./search
+import ./search_report
 
 // Measures and ranks convolutional codes. A code is its taps in octal, as in 171,133, and may end
 // with a schedule that has a 0 for each omitted bit, as in 171,133/110,101.
@@ -108,14 +108,32 @@ fn read_candidates(file: cli.FileOrDash) -> List<Candidate> {
 }
 
 fn run_search(options: SearchOptions) -> Outcome {
-  wanted = goal.parse(options.ber, options.ebn0)
-  var winners = List<Candidate>(), preface = ""
-  for each in families(options) {
-    champion = search.best(each) else {
-      if each.taps is :given(taps) {
-        preface.add("Every code with the taps {taps_text(taps)} is catastrophic.\n")
+  claim if succeeds {
+    any search_each(_) returned found {
+      any Comparison.new(given, counted, _) returned comparison {
+        given == found.winners
+          and counted == options.weights
+          and result.output == search_report.text(found.catastrophic_taps, comparison)
+          and (result.exit_code == 0) == comparison.has_usable_code()
       }
+    }
+  }
 
+  wanted = goal.parse(options.ber, options.ebn0)
+  found = search_each(families(options))
+  comparison = Comparison(found.winners, options.weights, wanted)
+  output = search_report.text(found.catastrophic_taps, comparison)
+  Outcome { output, exit_code: exit_code(comparison) }
+}
+
+// The best code of each family, and each --taps whose family has only catastrophic codes.
+data Findings { winners: List<Candidate> = [], catastrophic_taps: List<List<u32>> = [] }
+
+fn search_each(all: [Family]) -> Findings {
+  var found = Findings {}
+  for each in all {
+    champion = search.best(each) else {
+      if each.taps is :given(taps) { found.catastrophic_taps.push(taps) }
       continue
     }
 
@@ -125,22 +143,10 @@ fn run_search(options: SearchOptions) -> Outcome {
     // it has got.
     if Terminal.is_terminal(:error) { io.print_error("window {winner.code.window}: {winner.name}") }
 
-    winners.push(winner)
+    found.winners.push(winner)
   }
 
-  if winners.is_empty() {
-    return Outcome { output: "Every code in that family is catastrophic.\n", exit_code: 1 }
-  }
-
-  comparison = Comparison(winners, options.weights, wanted)
-  var outcome = Outcome {
-    output: comparison.text(is_brief: false),
-    exit_code: exit_code(comparison),
-  }
-
-  if not preface.is_empty() { outcome.output.insert(0, "{preface}\n") }
-  if wanted?.ebn0 is not none { outcome.output.add(budget_report.search_caveat) }
-  outcome
+  found
 }
 
 fn families(options: SearchOptions) -> List<Family> {
