@@ -1,9 +1,9 @@
 import random
-import ./measure { measure }
+import ./measure { profile_of }
 import ./model
 
 fn bound_of(notation: Str) -> Bound {
-  :sound(profile) = measure(Code.parse(notation), 1) else panic("it's catastrophic")
+  profile = profile_of(notation, 1)
   Bound(profile.code, profile.closest.weight)
 }
 

@@ -1,5 +1,6 @@
 import random
 import ./code { bits_text }
+import ./model
 
 fn members(take taps: Taps, rate: Str) -> List<Text> {
   family = Family(taps, parse_rate(rate))
@@ -43,15 +44,16 @@ test "an impossible family is refused" {
 }
 
 // Each output's taps and schedule as text, in sorted order, so that their own order doesn't matter.
-fn spelling(code: Code, turn: Int, is_mirrored: Bool) -> List<Text> {
+fn spelling(code: Code) -> List<Text> {
   outputs = List.filled_by(code.taps.size, output => {
-    row = code.schedule[output]
-    taps = code.taps[output].to_radix(2, code.window).bytes.map(digit => digit == '1')
-    turned = row[turn..] + row[..turn]
-    bits_text(if is_mirrored { taps.reversed() + turned.reversed() } else { taps + turned })
+    code.taps[output].to_radix(2, code.window) + bits_text(code.schedule[output])
   })
 
   outputs.sorted()
+}
+
+fn every_turn(code: Code) -> List<Code> {
+  List.filled_by(code.period(), column => model.turned(code, column))
 }
 
 // Returns a random code that fills the window and sends just this many bits.
@@ -77,13 +79,12 @@ test "any code in a family is listed, or is a listed one reordered, rotated or m
   )
 
   family = Family(:any_of(outputs, window), parse_rate(rate))
-  listed = Set.of(members(family.taps, rate).map(member => spelling(Code.parse(member), 0, false)))
+  listed = Set.of(members(family.taps, rate).map(member => spelling(Code.parse(member))))
   var rng = random.new(1)
   for _ in 0..1000 {
     code = any_member(edit rng, outputs, window, family.rate)
-    turns = List.filled_by(code.period(), turn => turn)
-    expect turns.any(turn => {
-      listed.has(spelling(code, turn, false)) or listed.has(spelling(code, turn, true))
+    expect every_turn(code).any(turned => {
+      listed.has(spelling(turned)) or listed.has(spelling(model.mirrored(turned)))
     })
   }
 }
@@ -94,10 +95,7 @@ test "every schedule for given taps is a rotation of just one that's listed" {
     Family(:given([1, 2, 3, 5, 7].map(tap => u32(tap)).first_items(outputs)), parse_rate(rate))
   var rotations = List<List<Text>>()
   for member in members(family.taps, rate) {
-    code = Code.parse(member)
-    rotations.extend(
-      Set.of(List.filled_by(code.period(), turn => spelling(code, turn, false))).keys()
-    )
+    rotations.extend(Set.of(every_turn(Code.parse(member)).map(turned => spelling(turned))).keys())
   }
 
   var all = 0

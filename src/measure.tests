@@ -3,7 +3,7 @@ import ./code { parse_bits }
 import ./layer { TooManyPaths }
 import ./model
 
-fn profile_of(notation: Str, weights: WeightCount) -> Profile {
+pub fn profile_of(notation: Str, weights: WeightCount) -> Profile {
   :sound(profile) = measure(Code.parse(notation), weights) else panic("it's catastrophic")
   profile
 }
@@ -137,8 +137,7 @@ test "a longer code's counts double when it's mirrored and its schedule is writt
   var rng = random.new(seed)
   code = model.random_code(edit rng, 14)
   :sound(profile) = measure(code, 2) else return
-  taps = code.taps.map(tap => tap.reverse_bits() >> (32 - code.window))
-  rewritten = Code(taps, code.schedule.map(row => (row + row).reversed()))
+  rewritten = model.mirrored(Code(code.taps, code.schedule.map(row => row + row)))
   expect profile_of(rewritten.notation(), 2).spectrum() == profile.spectrum().map(count => {
     Count { ..count, paths: 2 * count.paths, wrong_bits: 2 * count.wrong_bits }
   })

@@ -175,3 +175,15 @@ pub fn random_thin_code(edit rng: random.Rng, window: Int) -> Code {
 
   Code(taps, schedule) catch e { panic("{e.message}") }
 }
+
+// Returns the code with time running backward, in both its taps and its schedule.
+pub fn mirrored(code: Code) -> Code {
+  taps = code.taps.map(tap => tap.reverse_bits() >> (32 - code.window))
+  Code(taps, code.schedule.map(row => row.reversed())) catch e { panic("{e.message}") }
+}
+
+// Returns the code with its schedule turned, so that it starts at this column.
+pub fn turned(code: Code, column: Int) -> Code {
+  schedule = code.schedule.map(row => row[column..] + row[..column])
+  Code(code.taps, schedule) catch e { panic("{e.message}") }
+}

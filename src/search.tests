@@ -78,9 +78,8 @@ test "reordering, rotating or mirroring a code doesn't change its score" (seed: 
   turn = rng.below(code.period())
   score = score_of(code)
   expect score_of(Code(order.map(at => code.taps[at]), order.map(at => code.schedule[at]))) == score
-  expect score_of(Code(code.taps, code.schedule.map(row => row[turn..] + row[..turn]))) == score
-  mirrored = code.taps.map(tap => tap.reverse_bits() >> (32 - code.window))
-  expect score_of(Code(mirrored, code.schedule.map(row => row.reversed()))) == score
+  expect score_of(model.turned(code, turn)) == score
+  expect score_of(model.mirrored(code)) == score
 }
 
 test "the workers and their screens pick the first of the best codes that are listed" {

@@ -42,11 +42,8 @@ fn brief_by_model(full: Str, codes: [Code]) -> Text {
 
 // Turning a schedule or mirroring a code keeps its counts, but moves its closest paths.
 fn alike_variant(code: Code, edit rng: random.Rng) -> Code {
-  turn = rng.below(code.period())
-  schedule = code.schedule.map(row => row[turn..] + row[..turn])
-  if rng.below(2) == 0 { return Code(code.taps, schedule) }
-  taps = code.taps.map(tap => tap.reverse_bits() >> (32 - code.window))
-  Code(taps, schedule.map(row => row.reversed()))
+  turned = model.turned(code, rng.below(code.period()))
+  if rng.below(2) == 0 { turned } else { model.mirrored(turned) }
 }
 
 test "with --brief, codes that are alike share the case of the highest ranked" with scenarios {
