@@ -1,13 +1,7 @@
 #!/bin/sh
 # Runs the built program, $PROGRAM, on the largest codes that get a bound.
 set -eu
-
-# Checks that the file `out` has this line, whatever its columns' widths.
-expect_line() {
-  tr -s ' ' < out | grep -qxF -- "$1" || { echo "expected '$1' in:"; tail -n 20 out; exit 1; }
-}
-
-ones() { awk -v count="$1" 'BEGIN { while (count--) printf "1" }'; }
+. "$(dirname "$0")/helpers.sh"
 
 # The longest window, within 0.02 dB of where its sum is infinite. These figures were confirmed by
 # adding up its paths one length at a time.
@@ -16,10 +10,10 @@ expect_line 'long 1/2 262144 2.47 dB 0.53 dB 2.2e-7 enough'
 
 # The longest schedules. They omit nothing, so the figures are those of the plain codes.
 cat > codes <<END
-voyager=171,133/$(ones 4095),$(ones 4095)
-small=7,5/$(ones 65535),$(ones 65535)
-at=1/$(ones 262144)
-over=1/$(ones 262145)
+voyager=171,133/$(repeat 1 4095),$(repeat 1 4095)
+small=7,5/$(repeat 1 65535),$(repeat 1 65535)
+at=1/$(repeat 1 262144)
+over=1/$(repeat 1 262145)
 END
 "$PROGRAM" rank --ber 1e-5 --ebn0 5.2 --file codes > out
 expect_line 'voyager 1/2 64 4.20 dB 1.00 dB 2.1e-7 enough'
@@ -28,6 +22,6 @@ expect_line 'at 1/1 1 9.59 dB -4.39 dB 5.1e-3'
 expect_line 'over 1/1 1 - - - too large to bound'
 
 # A long list, on all cores.
-awk 'BEGIN { for (i = 0; i < 50000; i++) print "a" i "=7,5\nb" i "=15,17" }' > codes
+long_list > codes
 "$PROGRAM" rank --weights 1 --ber 2.5e-7 --ebn0 7.15 --file codes > out
 expect_line 'At rate 1/2, the smallest that is enough is a0 (7,5)'

@@ -2,6 +2,7 @@
 # Runs the built program, $PROGRAM, on codes whose distance is cheap to find, though a careless walk
 # would use up the memory. A walk's time goes with its memory, at a few seconds for each gigabyte.
 set -eu
+. "$(dirname "$0")/helpers.sh"
 
 # Writes a report to the file `out`, with its columns' widths removed. The limit is on the
 # processor's time, so a busy machine doesn't fail the test.
@@ -16,8 +17,6 @@ expect_counts() {
     grep -qE "^ $row( |\$)" out || { echo "expected '$row' in:"; cat out; exit 1; }
   done
 }
-
-repeat() { awk -v text="$1" -v count="$2" 'BEGIN { while (count--) printf "%s", text }'; }
 
 taps=12264661167,13141041441,16352476261,12622764527,15454073503,15620747611,13253423637
 taps=$taps,16270166103,11215631117,12206667603

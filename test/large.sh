@@ -1,11 +1,8 @@
 #!/bin/sh
-# Runs the built program, $PROGRAM, on large inputs. Unlike the tests, it uses several cores.
+# Runs the built program, $PROGRAM, on the longest windows, a long search and a long list.
+# Unlike the tests, it uses several cores.
 set -eu
-
-# Checks that the file `out` has this line, whatever its columns' widths.
-expect_line() {
-  tr -s ' ' < out | grep -qxF -- "$1" || { echo "expected '$1' in:"; head -n 40 out; exit 1; }
-}
+. "$(dirname "$0")/helpers.sh"
 
 # Feeds the report's first example back through the encoder, and counts the 1s.
 expect_example() {
@@ -36,8 +33,8 @@ expect_example $code 8
 "$PROGRAM" search --window 14 > out
 expect_line ' 1 37505,22327 8192 16 1.00 2.00 9.0 dB recommended'
 
-# A long list, in which many large codes rank above many small ones.
-awk 'BEGIN { for (i = 0; i < 50000; i++) print "a" i "=7,5\nb" i "=15,17" }' > codes
+# In a long list, the first small code is still marked as the best for its size.
+long_list > codes
 "$PROGRAM" rank --weights 1 --file codes > out
 expect_line 'Rate 1/2: use b0 (15,17)'
 expect_line ' 50001 a0 4 5 1.00 1.00 4.0 dB best for its size'
