@@ -10,6 +10,13 @@ expect_line() {
   exit 1
 }
 
+# Writes a report to the file `out`, with its columns' widths removed. The limit is on the
+# processor's time, so a busy machine doesn't fail the test.
+rank() {
+  (ulimit -t 10; exec "$PROGRAM" rank "$@") > wide || { echo "no report in 10 s: $*"; exit 1; }
+  tr -s ' ' < wide > out
+}
+
 repeat() { awk -v text="$1" -v count="$2" 'BEGIN { while (count--) printf "%s", text }'; }
 
 # Prints 100,000 candidates, in which many large codes rank above many small ones.
