@@ -9,10 +9,10 @@ import ./silence { is_safe }
 // A bound has to visit every state in every column.
 const max_nodes = 262_144
 
-pub data Figures { needs: Decibels, link: Link? }
+pub data Figures { needs: Decibels, performance: Performance? }
 
 // How a code does at the link's Eb/N0, if that was given.
-pub data Link { margin: Decibels, bound: F64 }
+pub data Performance { margin: Decibels, bound: F64 }
 
 pub type Outlook = bounded(Figures) | too_large | catastrophic
 
@@ -65,26 +65,29 @@ fn outlook(code: Code, distance: Int, goal: Goal) -> Outlook {
   // A doubled schedule has the same true bound, but its sum would be rounded differently.
   bound = Bound(code.undoubled(), distance)
   needs = bound.needs(goal.target)
-  link = goal.ebn0.map(level => Link { margin: level - needs, bound: bound.at(level) })
-  :bounded(Figures { needs, link })
+  performance =
+    goal.ebn0.map(level => Performance { margin: level - needs, bound: bound.at(level) })
+  :bounded(Figures { needs, performance })
 }
 
 spec fn Figures.are_of(self, bound: Bound, goal: Goal) -> Bool {
   @needs == bound.needs(goal.target)
     and bound.at(@needs) <= goal.target
     and if goal.ebn0 is some(level) {
-      @link is some(link)
-        and link.margin == level - @needs
-        and identical(link.bound, bound.at(level))
+      @performance is some(performance)
+        and performance.margin == level - @needs
+        and identical(performance.bound, bound.at(level))
     } else {
-      @link is none
+      @performance is none
     }
 }
 
 pub fn Entry.is_enough(self) -> Bool {
   claim if result { is_safe(@code) }
 
-  @outlook is :bounded(figures) and figures.link is some(link) and link.margin >= 0
+  @outlook is :bounded(figures)
+    and figures.performance is some(performance)
+    and performance.margin >= 0
 }
 
 // A code is called enough just if the link's level is at least one at which its bound meets the

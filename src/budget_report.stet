@@ -34,8 +34,10 @@ fn row(entry: Entry, goal: Goal) -> List<Text> {
   claim (result.size == 7 and result[6] == "enough") == entry.is_enough()
   claim if entry.outlook is :bounded(figures) {
     result[3] == "{figures.needs} dB"
-      and if figures.link is some(link) {
-        result.size >= 6 and result[4] == "{link.margin} dB" and result[5] == bound_text(link.bound)
+      and if figures.performance is some(performance) {
+        result.size >= 6
+          and result[4] == "{performance.margin} dB"
+          and result[5] == bound_text(performance.bound)
       }
   } else {
     every cell in result[3..result.size - 1] { cell == "-" }
@@ -48,7 +50,10 @@ fn row(entry: Entry, goal: Goal) -> List<Text> {
   match entry.outlook {
     :bounded(figures) => {
       cells.push("{figures.needs} dB")
-      if figures.link is some(link) { cells.append(["{link.margin} dB", bound_text(link.bound)]) }
+      if figures.performance is some(performance) {
+        cells.append(["{performance.margin} dB", bound_text(performance.bound)])
+      }
+
       if entry.is_enough() { cells.push("enough") }
     }
     :too_large => cells.append(dashes + ["too large to bound"])

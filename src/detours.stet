@@ -11,7 +11,7 @@ part proofs/detours
 
 import ./census { Tally, graph_detours, has_no_detours }
 import ./graph { Graph, Node, flipping_keeps_ones, flipping_twice, place_of, state_of }
-import ./layer { Bundle, Link, latest, plus, times }
+import ./layer { Bundle, Address, latest, plus, times }
 import ./silence { is_sound }
 import ./walk {
   Paths, Query, Walk, backward_paths_end_detours, frontier_begins_detours, is_merged, joined,
@@ -23,7 +23,7 @@ import ./walk {
 pub data Count { weight: Int, paths: Int, wrong_bits: Int }
 
 // The two halves of a detour.
-data Meeting { forward: Link, backward: Link }
+data Meeting { forward: Address, backward: Address }
 
 // This is the whole rule for when a count is costly. It is if it passes either limit, and both are
 // numbers of bundles, so that every machine counts the same weights.
@@ -200,8 +200,8 @@ fn Detours.count_whole(edit self) -> Count {
     wrong_bits = plus(wrong_bits, bundle.dropped_ones)
     if @first_meeting is none {
       @first_meeting = Meeting {
-        forward: Link { weight: u32(weight), index: u32(index) },
-        backward: Link { weight: 0, index: 0 },  // An empty path.
+        forward: Address { weight: u32(weight), index: u32(index) },
+        backward: Address { weight: 0, index: 0 },  // An empty path.
       }
     }
   }
@@ -253,8 +253,8 @@ simd fn Detours.count_halves(edit self) -> Count {
       wrong_bits = plus(wrong_bits, plus(dropped, times(pairs, state.count_ones())))
       if @first_meeting is none {
         @first_meeting = Meeting {
-          forward: Link { weight: u32(head_weight), index: u32(head_index) },
-          backward: Link { weight: u32(tail_weight), index: u32(tail_index) },
+          forward: Address { weight: u32(head_weight), index: u32(head_index) },
+          backward: Address { weight: u32(tail_weight), index: u32(tail_index) },
         }
       }
     }

@@ -10,11 +10,11 @@ pub inline fn plus(a: Int, b: Int) -> Int { a.checked_add(b) else fail TooManyPa
 pub inline fn times(a: Int, b: Int) -> Int { a.checked_mul(b) else fail TooManyPaths {} }
 
 // Where a bundle is kept: the weight of its layer, and its index there.
-pub data Link { weight: u32, index: u32 }
+pub data Address { weight: u32, index: u32 }
 
 // Paths that end at one node. `dropped_ones` adds up the message 1s that have left their windows,
 // and `parent` is where the first of them came from.
-pub data Bundle { node: Node, paths: Int, dropped_ones: Int, parent: Link }
+pub data Bundle { node: Node, paths: Int, dropped_ones: Int, parent: Address }
 
 const first_slot_count = 64
 

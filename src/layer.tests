@@ -1,5 +1,5 @@
 fn bundle(node: Node, paths: Int) -> Bundle {
-  Bundle { node, paths, dropped_ones: 2, parent: Link { weight: 0, index: 0 } }
+  Bundle { node, paths, dropped_ones: 2, parent: Address { weight: 0, index: 0 } }
 }
 
 test "paths to the same node share a bundle, however much the table grows" {

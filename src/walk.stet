@@ -9,7 +9,7 @@ import ./graph {
   Graph, Place, back_then_forward, column_of, edge_is_retraced, flipping_twice, zeros_are_silent,
   forward_then_back, ones_move_on, pack, place_of, state_of,
 }
-import ./layer { Bundle, Layer, Link, is_added, latest, plus }
+import ./layer { Bundle, Layer, Address, is_added, latest, plus }
 import ./silence { is_sound }
 
 pub type Walk {
@@ -61,7 +61,7 @@ pub fn Walk.new(take graph: Graph) -> Walk {
     node: pack(0, column),
     paths: 1,
     dropped_ones: 0,
-    parent: Link { weight: 0, index: u32(column) },
+    parent: Address { weight: 0, index: u32(column) },
   })
 
   spec original = walk.graph
@@ -163,7 +163,7 @@ inline fn Walk.extend(edit self, bundle: Bundle, index: Int, bit: Bool) {
     node: edge.to,
     paths: bundle.paths,
     dropped_ones: plus(bundle.dropped_ones, if edge.drops_one { bundle.paths } else { 0 }),
-    parent: Link { weight: u32(@frontier), index: u32(index) },
+    parent: Address { weight: u32(@frontier), index: u32(index) },
   }
 
   edit layer = @layers[@frontier + edge.weight]
@@ -184,16 +184,16 @@ pub fn Walk.next_cost(self) -> Int { max(@layers[@frontier].bundles.size, @aband
 pub data Trail { bits: List<Bool>, start_column: Int }
 
 // Returns one of the paths in a bundle.
-pub fn Walk.trail(self, to: Link) -> Trail {
-  var bits = List<Bool>(), link = to
+pub fn Walk.trail(self, to: Address) -> Trail {
+  var bits = List<Bool>(), address = to
   loop {
-    bundle = @layers[link.weight].bundles[link.index]
-    if bundle.parent == link {
+    bundle = @layers[address.weight].bundles[address.index]
+    if bundle.parent == address {
       return Trail { bits: bits.reversed(), start_column: column_of(bundle.node) }
     }
 
-    link = bundle.parent
-    parent = @layers[link.weight].bundles[link.index]
+    address = bundle.parent
+    parent = @layers[address.weight].bundles[address.index]
     bits.push(@graph.edge(parent.node, true).to == bundle.node)
   }
 }

@@ -9,7 +9,7 @@ fn finished(notation: Str, weight: Int) -> List<(Text, Int)> {
   _ = walk.advance()
   for index, bundle in walk.layers[weight].bundles {
     if state_of(bundle.node) != 0 { continue }
-    trail = walk.trail(Link { weight: u32(weight), index: u32(index) })
+    trail = walk.trail(Address { weight: u32(weight), index: u32(index) })
     found.push((bits_text(walk.graph.delayed(trail.bits, trail.start_column)), bundle.paths))
   }
 
