@@ -5,7 +5,7 @@ part proofs/census
 import ./code { Code, max_window }
 import ./graph { Graph, Place, edge_is_sent, holds_end, place_holds_end, zeros_are_silent }
 import ./silence {
-  is_in_silence, is_sound, silence_goes_on, silence_shortens, silent_after, silent_before,
+  is_in_silence, is_safe_graph, silence_goes_on, silence_shortens, silent_after, silent_before,
 }
 
 // Tests that every message with a 1 differs from all zeros in at least this many sent bits, once it

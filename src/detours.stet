@@ -12,7 +12,7 @@ part proofs/detours
 import ./census { Tally, graph_detours, has_no_detours }
 import ./graph { Graph, Node, flipping_keeps_ones, flipping_twice, place_of, state_of }
 import ./layer { Bundle, Address, latest, plus, times }
-import ./silence { is_sound }
+import ./silence { is_safe_graph }
 import ./walk {
   Paths, Query, Walk, backward_paths_end_detours, frontier_begins_detours, is_merged, joined,
   last_layer_has_detours, layer_worth, paths_in, returned, total_worth, worth,
@@ -60,7 +60,7 @@ pub spec fn Count.is_of(self, graph: Graph) -> Bool {
 
 // The graph mustn't be catastrophic, or there would be no end of detours to count.
 pub fn Detours.new(take graph: Graph, limits: CostLimits = CostLimits {}) -> Detours {
-  proved require is_sound(graph)
+  proved require is_safe_graph(graph)
   claim if succeeds {
     result.is_ready() and result.graph() == old graph and result.last_weight() == 0
   }

@@ -6,9 +6,9 @@ import ./code { Code }
 import ./detours { Count, Detours }
 import ./graph { Graph }
 import ./runaway { Runaway }
-import ./silence { hidden_one_is_unsafe, is_safe, is_sound, reach, sound_graph_is_safe }
+import ./silence { hidden_one_is_unsafe, is_safe, is_safe_graph, reach, safe_graph_makes_code_safe }
 
-pub type Verdict = sound(Profile) | catastrophic(Runaway)
+pub type Verdict = safe(Profile) | catastrophic(Runaway)
 
 // The protection that a code gives.
 pub type Profile {
@@ -89,18 +89,18 @@ fn silent_bits_shown(code: Code) -> Size { max(24, code.window + code.period()) 
 pub fn measure(code: Code, weights: WeightCount?) -> Verdict {
   claim if succeeds {
     match result {
-      :sound(profile) => profile.code == code
+      :safe(profile) => profile.code == code
       :catastrophic(example) => not is_safe(code) and stays_silent(code, example)
     }
   }
 
-  claim if succeeds and result is :sound(profile) and weights is some(asked) {
+  claim if succeeds and result is :safe(profile) and weights is some(asked) {
     1 + profile.heavier.size == asked
   }
 
   graph = Graph(code)
   if find_catastrophe(code, graph) is some(example) { return :catastrophic(example) }
-  :sound(Profile(code, graph, weights))
+  :safe(Profile(code, graph, weights))
 }
 
 // Returns an example that the encoder has confirmed, or none if the code isn't catastrophic.
@@ -108,7 +108,7 @@ fn find_catastrophe(code: Code, graph: Graph) -> Runaway? {
   claim if result is some(example) {
     not is_safe(code) and stays_silent(code, example)
   } else {
-    is_sound(graph)
+    is_safe_graph(graph)
   }
 
   shown = silent_bits_shown(code)
@@ -122,11 +122,11 @@ fn find_catastrophe(code: Code, graph: Graph) -> Runaway? {
 }
 
 fn Profile.new(code: Code, take graph: Graph, weights: WeightCount?) -> Profile {
-  proved require graph.is_of(code) and is_sound(graph)
+  proved require graph.is_of(code) and is_safe_graph(graph)
   claim if succeeds { result.code == code }
   claim if succeeds and weights is some(asked) { 1 + result.heavier.size == asked }
 
-  proof sound_graph_is_safe(code, graph)
+  proof safe_graph_makes_code_safe(code, graph)
   spec walked = graph
   var detours = Detours(graph)
   closest = detours.next_nonzero_count()

@@ -4,7 +4,7 @@ import ./layer { TooManyPaths }
 import ./model
 
 pub fn profile_of(notation: Str, weights: WeightCount) -> Profile {
-  :sound(profile) = measure(Code.parse(notation), weights) else panic("it's catastrophic")
+  :safe(profile) = measure(Code.parse(notation), weights) else panic("it's catastrophic")
   profile
 }
 
@@ -74,7 +74,7 @@ test "it agrees with the model at every weight" (seed: u32) {
   var rng = random.new(seed)
   for _ in 0..5 {
     code = model.random_code(edit rng, 6)
-    :sound(profile) = measure(code, 4) else {
+    :safe(profile) = measure(code, 4) else {
       expect model.is_catastrophic(code)
       continue
     }
@@ -88,7 +88,7 @@ test "it agrees with the model at every weight" (seed: u32) {
 test "it agrees with the model on longer windows and schedules" (seed: u32) {
   var rng = random.new(seed)
   code = model.random_thin_code(edit rng, 7 + rng.below(2))
-  :sound(profile) = measure(code, 1) else {
+  :safe(profile) = measure(code, 1) else {
     expect model.is_catastrophic(code)
     return
   }
@@ -105,7 +105,7 @@ test "a longer code has an example that the encoder confirms" (seed: u32) {
   for _ in 0..4 {
     code = model.random_thin_code(edit rng, 1 + rng.below(20))
     match measure(code, 1) {
-      :sound(profile) =>
+      :safe(profile) =>
         expect code.encode(profile.example).count(bit => bit) == profile.closest.weight
       :catastrophic(example) => expect example.silent.size == silent_bits_shown(code)
     }
@@ -116,7 +116,7 @@ test "a longer code has an example that the encoder confirms" (seed: u32) {
 test "no short message is closer than the distance" (seed: u32) {
   var rng = random.new(seed)
   code = model.random_code(edit rng, 6)
-  :sound(profile) = measure(code, 1) else return
+  :safe(profile) = measure(code, 1) else return
   for number in 1..256 {
     bits = parse_bits(number.to_radix(2, 8)) else panic("those are bits")
     sent = code.encode(bits + List.filled(code.window, false))
@@ -136,7 +136,7 @@ test "a longer code's counts double when it's mirrored and its schedule is writt
 ) {
   var rng = random.new(seed)
   code = model.random_code(edit rng, 14)
-  :sound(profile) = measure(code, 2) else return
+  :safe(profile) = measure(code, 2) else return
   rewritten = model.mirrored(Code(code.taps, code.schedule.map(row => row + row)))
   expect profile_of(rewritten.notation(), 2).spectrum() == profile.spectrum().map(count => {
     Count { ..count, paths: 2 * count.paths, wrong_bits: 2 * count.wrong_bits }
@@ -144,7 +144,7 @@ test "a longer code's counts double when it's mirrored and its schedule is writt
 }
 
 test "by default it counts five weights" {
-  expect measure(Code.parse("171,133"), none) is :sound(profile) and profile.spectrum().size == 5
+  expect measure(Code.parse("171,133"), none) is :safe(profile) and profile.spectrum().size == 5
 }
 
 test "a code with fewer weights counted isn't like one with more" {

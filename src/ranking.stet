@@ -116,7 +116,7 @@ fn Standings.new(rate: Rate, candidates: [Candidate], weights: WeightCount?) -> 
 
     Candidate { name, code } = candidates[index]
     match take verdict {
-      :sound(profile) => contenders.push(Contender { name, profile })
+      :safe(profile) => contenders.push(Contender { name, profile })
       :catastrophic(example) => rejected.push(Reject { name, code, example })
     }
   }

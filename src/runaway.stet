@@ -14,7 +14,7 @@ import ./graph {
   Graph, Memory, Place, back_then_forward, ones_among, parity, window_into, window_of,
 }
 import ./silence {
-  is_in_silence, is_silent_into, is_sound, silence_goes_on, silence_shortens, silent_after,
+  is_in_silence, is_silent_into, is_safe_graph, silence_goes_on, silence_shortens, silent_after,
   silent_before,
 }
 
@@ -23,10 +23,13 @@ pub data Runaway { lead_in: List<Bool>, silent: List<Bool> }
 
 // Returns none if the code isn't catastrophic. Otherwise the example has `silent_size` silent bits.
 pub fn find(graph: Graph, silent_size: Size) -> Runaway? {
-  claim if result is none { is_sound(graph) }
+  claim if result is none { is_safe_graph(graph) }
 
   checks = spread_checks(graph)
-  proof if checks.all(each => each.is_full(graph.memory)) { full_checks_are_sound(graph, checks) }
+  proof if checks.all(each => each.is_full(graph.memory)) {
+    full_checks_make_graph_safe(graph, checks)
+  }
+
   var column = try checks.find_where(each => each.free_bit(graph.memory) is not none)
   oldest = try checks[column].free_bit(graph.memory)
 

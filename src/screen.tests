@@ -50,7 +50,7 @@ test "a code that matches the champion is never ruled out" (seed: u32) {
     taps = List.filled_by(2, _ => u32(rng.below(1 << window) | (1 << (window - 1)) | 1))
     var schedule: u64 = 0
     while schedule.count_ones() <= period { schedule |= u64(1) << rng.below(2 * period) }
-    :sound(profile) = measure(family.code(taps, schedule), 1) else continue
+    :safe(profile) = measure(family.code(taps, schedule), 1) else continue
     screen.use_schedule(schedule)
     screen.learn(profile.example, window)
     expect not screen.rules_out(taps, profile.closest)

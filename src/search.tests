@@ -19,7 +19,7 @@ fn best_by_brute_force(choices: [List<u32>], rate: Rate) -> Score? {
       })
 
       code = Code(taps, schedule)
-      :sound(profile) = measure(code, 1) else continue
+      :safe(profile) = measure(code, 1) else continue
       score = Score(code, profile.closest)
       if found is some(held) and not score.beats(held) { continue }
       found = score
@@ -65,7 +65,7 @@ test "the search misses no better schedule" {
 }
 
 fn score_of(code: Code) -> Score? {
-  :sound(profile) = measure(code, 1) else return none
+  :safe(profile) = measure(code, 1) else return none
   Score(code, profile.closest)
 }
 

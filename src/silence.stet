@@ -1,4 +1,5 @@
-// What it means for a code not to be catastrophic. A step is silent if it sends no 1s.
+// What it means for a code to be safe, which is the word throughout for not being catastrophic. A
+// step is silent if it sends no 1s.
 import ./code { Code, max_window }
 import ./graph { Graph, Place, edge_is_sent, forward_then_back }
 
@@ -23,7 +24,7 @@ pub spec fn hides_one(code: Code, message: [Bool], time: Int) -> Bool {
 }
 
 // The same of a graph: deep in a silence, the window has only zeros.
-pub spec fn is_sound(graph: Graph) -> Bool {
+pub spec fn is_safe_graph(graph: Graph) -> Bool {
   opaque
   every place: Place {
     every bit: Bool {
@@ -106,7 +107,7 @@ proof fn path_is_silent(code: Code, graph: Graph, message: [Bool], from: Int, to
 }
 
 proof fn no_one_hides(code: Code, graph: Graph, message: [Bool], time: Int) {
-  require graph.is_of(code), is_sound(graph)
+  require graph.is_of(code), is_safe_graph(graph)
   claim not hides_one(code, message, time)
 
   if hides_one(code, message, time) {
@@ -118,8 +119,8 @@ proof fn no_one_hides(code: Code, graph: Graph, message: [Bool], time: Int) {
   }
 }
 
-pub proof fn sound_graph_is_safe(code: Code, graph: Graph) {
-  require graph.is_of(code), is_sound(graph)
+pub proof fn safe_graph_makes_code_safe(code: Code, graph: Graph) {
+  require graph.is_of(code), is_safe_graph(graph)
   claim is_safe(code)
 
   prove every message: List<Bool> {

@@ -10,7 +10,7 @@ import ./graph {
   forward_then_back, ones_move_on, pack, place_of, state_of,
 }
 import ./layer { Bundle, Layer, Address, is_added, latest, plus }
-import ./silence { is_sound }
+import ./silence { is_safe_graph }
 
 pub type Walk {
   pub readonly graph: Graph,

@@ -15,7 +15,7 @@ fn winners_in(report: Str) -> List<Text> {
 }
 
 // Tries every schedule for two taps that sends three bits in two columns.
-fn has_sound_schedule(taps: Str) -> Bool {
+fn has_safe_schedule(taps: Str) -> Bool {
   ["11,10", "11,01", "10,11", "01,11"].any(rows => {
     not model.is_catastrophic(Code.parse("{taps}/{rows}") catch e { panic("{e.message}") })
   })
@@ -78,7 +78,7 @@ test "a second --taps doesn't replace the first" with scenarios {
   })
 }
 
-test "a search begins with the taps that have no sound code, as a report would write them"
+test "a search begins with the taps that have no safe code, as a report would write them"
     with scenarios {
   expected = """
     Every code with the taps 6,5 is catastrophic.
@@ -103,7 +103,7 @@ test "a search begins with the taps that have no sound code, as a report would w
   })
 }
 
-test "a window that has no sound code gets no line" with scenarios {
+test "a window that has no safe code gets no line" with scenarios {
   with_tool(() => {
     expect run_command("search --rate 1/1 --window 3") == run_command("rank 1")
   })
@@ -117,18 +117,18 @@ test "no --taps is lost: each gets a ranked code or is said to be catastrophic" 
   })
 
   written = given.map(taps => Code.parse(taps).notation())
-  sound = written.filter(taps => has_sound_schedule(taps))
-  dropped = written.filter(taps => not sound.has(taps))
+  safe = written.filter(taps => has_safe_schedule(taps))
+  dropped = written.filter(taps => not safe.has(taps))
   with_tool(() => {
     outcome = run_command("search -r 2/3 -t {given.join(" -t ")}")
-    if sound.is_empty() {
+    if safe.is_empty() {
       expect outcome
         == CommandResult { exit_code: 1, stdout: "Every code in that family is catastrophic.\n" }
       return
     }
 
-    rest = run_command("search -r 2/3 -t {sound.join(" -t ")}").stdout
-    expect winners_in(rest).map(code => Text(code.cut('/').0)).sorted() == sound.sorted()
+    rest = run_command("search -r 2/3 -t {safe.join(" -t ")}").stdout
+    expect winners_in(rest).map(code => Text(code.cut('/').0)).sorted() == safe.sorted()
     lines = dropped.map(taps => "Every code with the taps {taps} is catastrophic.\n").join("")
     expect outcome == CommandResult { stdout: if lines == "" { rest } else { "{lines}\n{rest}" } }
   })

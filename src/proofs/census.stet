@@ -1,4 +1,4 @@
-// The same counts in terms of the graph. A sound graph can't stay silent for long away from the
+// The same counts in terms of the graph. A safe graph can't stay silent for long away from the
 // all-zero path, so the limit on length can be dropped.
 part of census
 
@@ -73,7 +73,7 @@ proof fn lingering_is_silent(graph: Graph, place: Place, steps: Int) {
 }
 
 proof fn silence_runs_out(graph: Graph, place: Place, done: Int) {
-  require is_sound(graph), graph.has(place), silent_before(graph, place, done)
+  require is_safe_graph(graph), graph.has(place), silent_before(graph, place, done)
   require 0 <= done <= max_window * graph.columns.size
   claim not lingers(graph, place, longest_silence(graph.columns.size) - done)
   decreases max_window * graph.columns.size - done
@@ -91,7 +91,7 @@ proof fn silence_runs_out(graph: Graph, place: Place, done: Int) {
 }
 
 pub proof fn nothing_lingers(graph: Graph, place: Place) {
-  require is_sound(graph), graph.has(place)
+  require is_safe_graph(graph), graph.has(place)
   claim not lingers(graph, place, longest_silence(graph.columns.size))
 
   silence_runs_out(graph, place, 0)
@@ -106,7 +106,7 @@ proof fn limit_is_idle(
   longer: Int,
   tally: Tally,
 ) {
-  require is_sound(graph), graph.has(place), not lingers(graph, place, quiet)
+  require is_safe_graph(graph), graph.has(place), not lingers(graph, place, quiet)
   require weight * longest_silence(graph.columns.size) + quiet <= limit <= longer
   claim ways_back(graph, place, weight, limit, tally)
     == ways_back(graph, place, weight, longer, tally)
@@ -128,7 +128,7 @@ proof fn limit_is_idle(
 }
 
 proof fn limit_is_enough(graph: Graph, place: Place, weight: Int, most: Int, limit: Int) {
-  require is_sound(graph), graph.has(place), weight <= most
+  require is_safe_graph(graph), graph.has(place), weight <= most
   require limit >= long_enough(graph.columns.size, most)
   claim ways_back(graph, place, weight, limit, :paths) == returning(graph, place, weight, :paths)
   claim ways_back(graph, place, weight, limit, :wrong_bits)
@@ -142,7 +142,7 @@ proof fn limit_is_enough(graph: Graph, place: Place, weight: Int, most: Int, lim
 }
 
 pub proof fn returning_splits(graph: Graph, place: Place, weight: Int, tally: Tally) {
-  require is_sound(graph), graph.has(place), place.state != 0
+  require is_safe_graph(graph), graph.has(place), place.state != 0
   claim returning(graph, place, weight, tally)
     == returning_by(graph, place, false, weight, tally)
       + returning_by(graph, place, true, weight, tally)
@@ -180,7 +180,7 @@ proof fn rest_is_silent(graph: Graph, place: Place, steps: Int) {
 }
 
 proof fn silent_return_lasts(graph: Graph, place: Place, tally: Tally, steps: Int) {
-  require is_sound(graph), graph.has(place), returning(graph, place, 0, tally) > 0
+  require is_safe_graph(graph), graph.has(place), returning(graph, place, 0, tally) > 0
   claim silent_after(graph, place, steps)
   decreases steps
 
@@ -198,7 +198,7 @@ proof fn silent_return_lasts(graph: Graph, place: Place, tally: Tally, steps: In
 }
 
 pub proof fn no_detour_is_silent(graph: Graph, start: Place, tally: Tally) {
-  require is_sound(graph), graph.has(start), start.state == 0
+  require is_safe_graph(graph), graph.has(start), start.state == 0
   claim returning_by(graph, start, true, 0, tally) == 0
 
   if returning_by(graph, start, true, 0, tally) > 0 {
@@ -266,7 +266,7 @@ proof fn detours_agree(
   limit: Int,
   tally: Tally,
 ) {
-  require graph.is_of(code), is_sound(graph), 0 <= columns <= graph.columns.size
+  require graph.is_of(code), is_safe_graph(graph), 0 <= columns <= graph.columns.size
   require limit >= long_enough(graph.columns.size, weight)
   claim range_list(0, columns)
       .sum(delay => endings(code, zeros(delay) + [true], weight, limit, tally))
@@ -294,7 +294,7 @@ proof fn detours_agree(
 
 // So it's enough to count a graph's detours.
 pub proof fn graph_counts_are_exact(code: Code, graph: Graph, weight: Int) {
-  require graph.is_of(code), is_sound(graph)
+  require graph.is_of(code), is_safe_graph(graph)
   claim is_exact(
     code,
     weight,
@@ -325,7 +325,7 @@ proof fn detour_is_counted(graph: Graph, columns: Int, start: Place, weight: Int
 
 // However a message with a 1 goes on to clear the window, it has a whole detour in it.
 proof fn message_has_detour(code: Code, graph: Graph, distance: Int, message: [Bool], rest: Int) {
-  require graph.is_of(code), is_sound(graph), has_no_detours(graph, 1, distance)
+  require graph.is_of(code), is_safe_graph(graph), has_no_detours(graph, 1, distance)
   require message.has(true), returning(graph, graph.place_after(message), rest, :paths) > 0
   claim code.ones_sent(message) + rest >= distance
   decreases message.size
@@ -348,7 +348,7 @@ proof fn message_has_detour(code: Code, graph: Graph, distance: Int, message: [B
 }
 
 pub proof fn lightest_detour_is_closest(code: Code, graph: Graph, distance: Int) {
-  require graph.is_of(code), is_sound(graph), has_no_detours(graph, 1, distance)
+  require graph.is_of(code), is_safe_graph(graph), has_no_detours(graph, 1, distance)
   claim none_is_closer(code, distance)
 
   prove every message: List<Bool> {

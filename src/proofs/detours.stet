@@ -139,7 +139,7 @@ spec fn can_meet(forward: Walk, backward: Walk) -> Bool {
     and backward.is_complete()
     and forward.frontier + backward.frontier >= 1
     and backward.graph.is_reverse_of(forward.graph)
-    and is_sound(forward.graph)
+    and is_safe_graph(forward.graph)
 }
 
 // The two walks, as they count the detours of one weight.

@@ -2,7 +2,7 @@
 part of walk
 
 proof fn extending_keeps_detours(graph: Graph, paths: Paths, weight: Int, tally: Tally) {
-  require is_sound(graph), graph.has(paths.place)
+  require is_safe_graph(graph), graph.has(paths.place)
   require paths.weight < weight or paths.place.state != 0
   claim onward_worth(graph, :finishing(weight, tally), paths)
     == worth(graph, :finishing(weight, tally), paths)
@@ -27,7 +27,7 @@ proof fn step_keeps_detours(graph: Graph, paths: Paths, bit: Bool, weight: Int, 
 }
 
 proof fn layers_keep_detours(graph: Graph, layers: [Layer], end: Int, weight: Int, tally: Tally) {
-  require is_sound(graph), is_in_graph(graph, layers), end <= weight
+  require is_safe_graph(graph), is_in_graph(graph, layers), end <= weight
   claim total_onward(graph, :finishing(weight, tally), layers, end)
     == total_worth(graph, :finishing(weight, tally), layers, end)
   decreases end
@@ -64,7 +64,7 @@ proof fn heavy_layers_are_idle(graph: Graph, layers: [Layer], end: Int, weight: 
 
 // Each detour begins with just one of the paths in the layers from the frontier on.
 pub proof fn frontier_begins_detours(walk: Walk, weight: Int, tally: Tally) {
-  require walk.is_complete(), is_sound(walk.graph), weight >= max(walk.frontier, 1)
+  require walk.is_complete(), is_safe_graph(walk.graph), weight >= max(walk.frontier, 1)
   claim graph_detours(walk.graph, walk.graph.columns.size, weight, tally)
     == total_worth(
       walk.graph,
@@ -94,7 +94,7 @@ pub spec fn returned(bundles: [Bundle], tally: Tally) -> Int {
 }
 
 proof fn returned_paths_stay(graph: Graph, bundles: [Bundle], weight: Int, tally: Tally) {
-  require is_sound(graph), every bundle in bundles { graph.has(place_of(bundle.node)) }
+  require is_safe_graph(graph), every bundle in bundles { graph.has(place_of(bundle.node)) }
   claim layer_worth(graph, :finishing(weight, tally), bundles, weight)
     == layer_onward(graph, :finishing(weight, tally), bundles, weight) + returned(bundles, tally)
 
@@ -108,7 +108,7 @@ proof fn returned_paths_stay(graph: Graph, bundles: [Bundle], weight: Int, tally
 
 // The layer just before the frontier has each detour of its weight, from start to end.
 pub proof fn last_layer_has_detours(walk: Walk, tally: Tally) {
-  require walk.is_complete(), is_sound(walk.graph), walk.frontier >= 2
+  require walk.is_complete(), is_safe_graph(walk.graph), walk.frontier >= 2
   claim graph_detours(walk.graph, walk.graph.columns.size, walk.frontier - 1, tally)
     == returned(walk.layers[walk.frontier - 1].bundles, tally)
 
@@ -292,7 +292,10 @@ proof fn open_paths_are_endings(
   quiet: Int,
   tally: Tally,
 ) {
-  require walk.is_complete(), walk.graph.is_reverse_of(graph), is_sound(graph), graph.has(place)
+  require walk.is_complete(),
+    walk.graph.is_reverse_of(graph),
+    is_safe_graph(graph),
+    graph.has(place)
   require weight < walk.frontier, not lingers(graph, place, quiet)
   claim walk.open(weight, graph.flipped(place), tally) == returning(graph, place, weight, tally)
   decreases (weight + 1, quiet)
@@ -331,7 +334,10 @@ pub proof fn backward_paths_end_detours(
   weight: Int,
   tally: Tally,
 ) {
-  require walk.is_complete(), walk.graph.is_reverse_of(graph), is_sound(graph), graph.has(place)
+  require walk.is_complete(),
+    walk.graph.is_reverse_of(graph),
+    is_safe_graph(graph),
+    graph.has(place)
   require 0 <= weight < walk.frontier
   claim returning(graph, place, weight, tally)
     == if place.state == 0 and weight > 0 {

@@ -270,10 +270,10 @@ proof fn only_zeros_pass(graph: Graph, checks: [Checks], place: Place, bit: Bool
   }
 }
 
-proof fn full_checks_are_sound(graph: Graph, checks: [Checks]) {
+proof fn full_checks_make_graph_safe(graph: Graph, checks: [Checks]) {
   require all_follow(graph, checks, [], filed_count(checks))
   require every each in checks { each.is_full(graph.memory) }
-  claim is_sound(graph)
+  claim is_safe_graph(graph)
 
   prove every place: Place {
     every bit: Bool {
