@@ -3,10 +3,8 @@
 part proofs/census
 
 import ./code { Code, max_window }
-import ./graph { Graph, Place, edge_is_sent, holds_end, place_holds_end, zeros_are_silent }
-import ./silence {
-  is_in_silence, is_safe_graph, silence_goes_on, silence_shortens, silent_after, silent_before,
-}
+import ./graph { Graph, Place, edge_is_sent, place_holds_end, zeros_are_silent }
+import ./silence { is_in_silence, is_safe_graph, silence_goes_on, silent_after, silent_before }
 
 // Tests that every message with a 1 differs from all zeros in at least this many sent bits, once it
 // has cleared the window.

@@ -15,7 +15,7 @@ import ./layer { Bundle, Address, latest, plus, times }
 import ./silence { is_safe_graph }
 import ./walk {
   Paths, Query, Walk, backward_paths_end_detours, frontier_begins_detours, is_merged, joined,
-  last_layer_has_detours, layer_worth, paths_in, returned, total_worth, worth,
+  last_layer_has_detours, layer_worth, paths_in, total_worth, worth,
 }
 
 // The detours of one weight that start in one period of the schedule. `wrong_bits` adds up the 1s

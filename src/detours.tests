@@ -1,5 +1,5 @@
 import random
-import ./code { Code, bits_text }
+import ./code { Code }
 import ./measure { shows_distance }
 import ./model
 import ./runaway

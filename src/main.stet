@@ -3,7 +3,7 @@ import cli
 import io
 import system
 import ./candidates { BadCandidate }
-import ./code { Code, Window, bits_text, parse_bits }
+import ./code { Window, bits_text, parse_bits }
 import ./comparison { Comparison }
 import ./family { Family }
 import ./goal

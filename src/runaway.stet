@@ -10,9 +10,7 @@
 part proofs/runaway
 
 import ./code { max_window }
-import ./graph {
-  Graph, Memory, Place, back_then_forward, ones_among, parity, window_into, window_of,
-}
+import ./graph { Graph, Memory, Place, back_then_forward, parity, window_into, window_of }
 import ./silence {
   is_in_silence, is_silent_into, is_safe_graph, silence_goes_on, silence_shortens, silent_after,
   silent_before,

@@ -6,8 +6,8 @@ import ./census {
   returning_by, returning_splits,
 }
 import ./graph {
-  Graph, Place, back_then_forward, column_of, edge_is_retraced, flipping_twice, zeros_are_silent,
-  forward_then_back, ones_move_on, pack, place_of, state_of,
+  Graph, Place, back_then_forward, column_of, edge_is_retraced, flipping_twice, forward_then_back,
+  ones_move_on, pack, place_of, state_of,
 }
 import ./layer { Bundle, Layer, Address, is_added, latest, plus }
 import ./silence { is_safe_graph }
