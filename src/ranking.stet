@@ -73,9 +73,21 @@ pub spec fn is_ranking_of(all: [Standings], candidates: [Candidate]) -> Bool {
     }
 }
 
+// Tests that if a number of weights was asked for, each code has counts for just that many.
+spec fn have_weights(ranked: [Contender], weights: WeightCount?) -> Bool {
+  if weights is some(asked) {
+    every each in ranked { 1 + each.profile.heavier.size == asked }
+  } else {
+    true
+  }
+}
+
 // Returns the standings for each rate, in the order that the rates first appear.
 pub fn rank(candidates: [Candidate], weights: WeightCount?) -> List<Standings> {
   claim if succeeds { is_ranking_of(result, candidates) }
+  claim if succeeds {
+    every standings in result { have_weights(standings.ranked, weights) }
+  }
 
   candidates
     .group_by(each => each.code.rate())
@@ -103,12 +115,15 @@ fn Standings.new(rate: Rate, candidates: [Candidate], weights: WeightCount?) -> 
     result.rate == rate and is_permutation(result.entries(), candidates)
   }
 
+  claim if succeeds { have_weights(result.ranked, weights) }
+
   var contenders = List<Contender>(), rejected = List<Reject>()
   for index, verdict in take parallel.map(candidates, each => measure(each.code, weights)) {
     invariant every each in rejected {
       not is_safe(each.code) and stays_silent(each.code, each.example)
     }
 
+    invariant have_weights(contenders, weights)
     invariant is_permutation(
       contenders.map(each => each.candidate()) + rejected.map(each => each.candidate()),
       candidates[..index],
