@@ -158,6 +158,7 @@ proof fn scores_can_be_sorted(contenders: [Contender]) {
       every c in contenders { is_in_line(a.score(), b.score(), c.score()) }
     }
   } by {
+    // That holds of any three scores.
     is_an_order(a.score(), b.score(), c.score())
   }
 }

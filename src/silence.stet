@@ -140,5 +140,7 @@ pub proof fn hidden_one_is_unsafe(code: Code, message: List<Bool>, start: Int, t
 
   // Nothing is sent after `start`, so nothing is sent within reach of this 1.
   sent_ones_stay_sent(code, message, time - reach(code), time + reach(code) + 1)
+
+  // A safe code has no such message.
   prove hides_one(code, message, time)
 }

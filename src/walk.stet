@@ -105,6 +105,7 @@ pub simd fn Walk.advance(edit self, max_size: Int = Int.max_value()) -> Bool {
   // The layer grows as it's read, since a silent step leads back into it.
   var index = @extended_count
   while index < @layers[@frontier].bundles.size {
+    // The frontier only moves once its whole layer is done.
     invariant @graph == old @graph and @frontier == old @frontier
 
     // The bundles before `index` have been extended, and nothing is added to them afterward.

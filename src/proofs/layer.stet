@@ -70,6 +70,7 @@ proof fn filing_keeps_table(slots: [u32], bundles: [Bundle], index: Int, slot: I
     other == slot or node_at(after, bundles, other) == node_at(slots, bundles, other)
   }
 
+  // So a search for any node still gets as far as its slot.
   prove every other in 0..slots.size {
     if node_at(after, bundles, other) is some(node) {
       is_taken_up_to(slots, bundles, node, other) and is_taken_up_to(after, bundles, node, other)
