@@ -11,7 +11,7 @@ part proofs/detours
 
 import ./census { Tally, graph_detours, has_no_detours }
 import ./graph { Graph, Node, flipping_keeps_ones, flipping_twice, place_of, state_of }
-import ./layer { Bundle, Address, latest, plus, times }
+import ./layer { Address, Bundle, latest, plus, times }
 import ./silence { is_safe_graph }
 import ./walk {
   Paths, Query, Walk, backward_paths_end_detours, frontier_begins_detours, is_merged, joined,
@@ -25,8 +25,8 @@ pub data Count { weight: Int, paths: Int, wrong_bits: Int }
 // The two halves of a detour.
 data Meeting { forward: Address, backward: Address }
 
-// This is the whole rule for when a count is costly. It is if it passes either limit, and both are
-// numbers of bundles, so that every machine counts the same weights.
+// A count is costly if it passes either of these limits, and for no other reason. Both are numbers
+// of bundles, so that every machine counts the same weights.
 pub data CostLimits {
   // A count isn't begun if both walks are guessed to need more than this. For a long window at a
   // high rate, each weight takes many times the memory of the last, so this stops them early.

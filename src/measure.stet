@@ -78,8 +78,8 @@ pub spec fn stays_silent(code: Code, example: Runaway) -> Bool {
 // The number of weights to count, starting with the distance.
 pub type WeightCount = Int where it >= 1, "must be at least 1"
 
-// A ranking needs only the first, so the others are left out from one that's costly. `CostLimits`
-// in detours.stet says when that is.
+// A ranking needs only the first weight, so by default the count stops short of one that's costly.
+// `CostLimits` in detours.stet says when that is.
 const usual_weights = 5
 
 // A catastrophic code's example goes on for long enough to show that its 1s keep coming.

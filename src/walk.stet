@@ -9,7 +9,7 @@ import ./graph {
   Graph, Place, back_then_forward, column_of, edge_is_retraced, flipping_twice, forward_then_back,
   ones_move_on, pack, place_of, state_of,
 }
-import ./layer { Bundle, Layer, Address, is_added, latest, plus }
+import ./layer { Address, Bundle, Layer, is_added, latest, plus }
 import ./silence { is_safe_graph }
 
 pub type Walk {
